@@ -1,0 +1,3 @@
+# poemfit
+
+Fits a spatial poem to a narrower page, and keeps its shape. SPEC.md is the brief.

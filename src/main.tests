@@ -1,0 +1,35 @@
+// These tests run the real main on a simulated machine.
+import server/scenarios { CommandResult, run_command, start_command }
+
+fn with_tool(scene: fn()) {
+  scenarios.run(main, autostart: false, files: [("poem.txt", "rain\n\tfalls\n")], scene)
+}
+
+fn bad_request_result(message: Str) -> CommandResult {
+  CommandResult { exit_code: 2, stderr: "poemfit: {message}\n" }
+}
+
+test "a poem comes from a file or from standard input" with scenarios {
+  with_tool(() => {
+    expect run_command("poem.txt") == CommandResult { stdout: "rain\n        falls\n" }
+    expect run_command("", input: "a  b") == CommandResult { stdout: "a  b\n" }
+  })
+}
+
+test "input that can't be read is refused" with scenarios {
+  with_tool(() => {
+    expect run_command("x") == bad_request_result("\"x\": no such file or folder")
+    expect run_command("", input: [0xff])
+      == bad_request_result("the poem isn't plain text in UTF-8")
+    expect run_command("", input: "a\n\u{1b}")
+      == bad_request_result("line 2 has a control character, U+001B")
+  })
+}
+
+test "a reader that goes away ends the tool with 141" with scenarios {
+  with_tool(() => {
+    process = start_command("poem.txt")
+    process.close_output()
+    expect process.wait_for_exit(1m) == 141
+  })
+}

@@ -1,0 +1,39 @@
+fn rewritten(text: Str) -> Text {
+  poem = Poem.read(text)
+  poem.write(poem.columns())
+}
+
+fn columns_of(text: Str) -> List<Int> { Poem.read(text).columns() }
+
+test columns_of {
+  "  rain   on glass"      => [2, 9, 12]
+  "a\tb\n\t\tc"            => [0, 8, 16]
+  "雨 rain"                => [0, 3]
+  "cafe\u{301} noir"       => [0, 5]
+  "\u{a0}\u{a0}a\u{3000}b" => [2, 5]
+}
+
+test rewritten {
+  ""                   => ""
+  "\n\n"               => "\n\n"
+  "\n a\n\n\nb  c\n\n" => "\n a\n\n\nb  c\n\n"
+  "\u{feff}a \r\n b"   => "a\n b\n"
+  "ab\tc\n   \n"       => "ab      c\n\n"
+  "\u{200b} a\u{200f}" => "\u{200b} a\u{200f}\n"
+}
+
+test "words are written at the columns that they're given" {
+  expect Poem.read("a     b\n\n    雨 c\n").write([0, 2, 1, 5]) == "a b\n\n 雨  c\n"
+}
+
+test "the width is that of the longest line" {
+  expect Poem.read("a\n   雨  \nb").width() == 5
+  expect Poem.read("\n").width() == 0
+}
+
+test "text whose words can't be placed is refused" {
+  expect Poem.read([0xff]) fails :not_utf8
+  expect Poem.read("a\nb\u{1b}[1m") fails :control_character(1, 0x1b)
+  expect Poem.read("a\rb") fails :control_character(0, 0x0d)
+  expect Poem.read("a\u{2028}b") fails :control_character(0, 0x2028)
+}
