@@ -55,6 +55,10 @@ fn has_no_place_on_a_line(character: Char) -> Bool {
   character != '\t' and Int(character) is 0..=0x1f | 0x7f..=0x9f | 0x2028 | 0x2029
 }
 
+pub fn Poem.starts_line(self, index: Int) -> Bool {
+  index == 0 or @words[index - 1].line != @words[index].line
+}
+
 pub fn Poem.width(self) -> Int { @words.map(word => word.end()).max() else 0 }
 
 // Where each word stands in the poem as it was written.

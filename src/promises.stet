@@ -1,0 +1,291 @@
+// What every fitted poem keeps, however narrow the page, and the narrowest page that can keep it.
+import ./links { Link, holds, is_layout, tightest }
+import ./poem { Poem }
+
+// The links that the poet has pinned. They join `mark_count` marks: the poem's words, and after
+// them any guides that its relationships use.
+pub data Pins { links: List<Link>, mark_count: Size }
+  where every link in links { link.from < mark_count and link.to < mark_count }
+
+// The promises, in the words of the spec.
+pub spec fn keeps_promises(poem: Poem, pins: Pins, columns: [Int], width: Int) -> Bool {
+  poem.words.size <= columns.size
+    and is_layout(pins.links, pins.mark_count, columns)
+    and fits(poem, columns, width)
+    and keeps_words_apart(poem, columns)
+    and keeps_lines_in_order(poem, columns)
+}
+
+spec fn fits(poem: Poem, columns: [Int], width: Int) -> Bool {
+  width >= 0 and every i in 0..poem.words.size { at(columns, i) + poem.words[i].width <= width }
+}
+
+spec fn keeps_words_apart(poem: Poem, columns: [Int]) -> Bool {
+  every i in 1..poem.words.size {
+    if not is_first(poem, i) {
+      at(columns, i - 1) + poem.words[i - 1].width < at(columns, i)
+    }
+  }
+}
+
+spec fn keeps_lines_in_order(poem: Poem, columns: [Int]) -> Bool {
+  every i in 0..poem.words.size {
+    every j in 0..poem.words.size {
+      if is_first(poem, i) and is_first(poem, j) and poem.words[i].column < poem.words[j].column {
+        at(columns, i) < at(columns, j)
+      }
+    }
+  }
+}
+
+spec fn is_first(poem: Poem, i: Int) -> Bool {
+  0 <= i < poem.words.size and (i == 0 or poem.words[i - 1].line != poem.words[i].line)
+}
+
+spec fn at(columns: [Int], mark: Int) -> Int { columns.get(mark) else 0 }
+
+// The promises as links. They need some more marks, which come after those of the pins: the page's
+// right edge, and then a fence for each column that a line might have begun in. Lines that began
+// before that column stay left of its fence, and the others don't. That keeps every pair of lines
+// in order without a link for each pair.
+pub data Frame { links: List<Link>, right_edge: Size, mark_count: Size }
+
+pub fn fence_for(column: Int, right_edge: Size) -> Int { right_edge + 1 + column }
+
+pub fn Frame.of(poem: Poem, pins: Pins) -> Frame {
+  require poem.words.size <= pins.mark_count
+
+  claim result.right_edge == pins.mark_count
+  claim has_every_fence(poem, result.right_edge, result.mark_count)
+  claim every columns: List<Int> {
+    if columns.size == result.mark_count {
+      all_hold(result.links, columns)
+        == (all_hold(pins.links, columns) and is_framed(poem, result.right_edge, columns))
+    }
+  }
+
+  right_edge = pins.mark_count
+  mark_count = fence_for(deepest_indent(poem) + 1, right_edge) + 1
+  links = pins.links + word_links(poem, right_edge) + fence_links(right_edge, mark_count)
+  Frame { links, right_edge, mark_count }
+}
+
+fn deepest_indent(poem: Poem) -> Int {
+  claim result >= 0
+  claim every i in 0..poem.words.size {
+    if is_first(poem, i) { poem.words[i].column <= result }
+  }
+
+  var deepest = 0
+  for index, word in poem.words {
+    invariant deepest >= 0
+    invariant every i in 0..index {
+      if is_first(poem, i) { poem.words[i].column <= deepest }
+    }
+
+    if poem.starts_line(index) { deepest = max(deepest, word.column) }
+  }
+
+  deepest
+}
+
+fn word_links(poem: Poem, right_edge: Size) -> List<Link> {
+  claim every columns: List<Int> {
+    if has_every_fence(poem, right_edge, columns.size) {
+      all_hold(result, columns)
+        == every i in 0..poem.words.size { is_placed(poem, right_edge, columns, i) }
+    }
+  }
+
+  var links = List<Link>()
+  for index in 0..poem.words.size {
+    invariant every columns: List<Int> {
+      if has_every_fence(poem, right_edge, columns.size) {
+        all_hold(links, columns) == every i in 0..index { is_placed(poem, right_edge, columns, i) }
+      }
+    }
+
+    links.append(links_of_word(poem, right_edge, index))
+  }
+
+  links
+}
+
+fn links_of_word(poem: Poem, right_edge: Size, index: Size) -> List<Link> {
+  claim every columns: List<Int> {
+    if has_every_fence(poem, right_edge, columns.size) {
+      all_hold(result, columns) == is_placed(poem, right_edge, columns, index)
+    }
+  }
+
+  word = poem.words[index]
+  on_the_page = Link { from: index, to: right_edge, distance: word.width }
+  if not poem.starts_line(index) {
+    distance = poem.words[index - 1].width + 1
+    return [Link { from: index - 1, to: index, distance }, on_the_page]
+  }
+
+  fence = fence_for(word.column, right_edge)
+  [
+    Link { from: fence, to: index, distance: 0 },
+    Link { from: index, to: fence + 1, distance: 1 },
+    on_the_page,
+  ]
+}
+
+fn fence_links(right_edge: Size, mark_count: Size) -> List<Link> {
+  claim every columns: List<Int> {
+    if columns.size == mark_count {
+      all_hold(result, columns) == fences_rise(right_edge, columns, mark_count)
+    }
+  }
+
+  var links = List<Link>()
+  for fence in right_edge + 2..mark_count {
+    invariant every columns: List<Int> {
+      if columns.size == mark_count {
+        all_hold(links, columns) == fences_rise(right_edge, columns, fence)
+      }
+    }
+
+    links.push(Link { from: fence - 1, to: fence, distance: 0 })
+  }
+
+  links
+}
+
+pub data Layout { columns: List<Int>, width: Int }
+
+// Returns a layout that keeps the promises on the narrowest page that any layout can.
+pub fn narrowest(poem: Poem, pins: Pins) -> Layout {
+  require poem.words.size <= pins.mark_count
+
+  claim keeps_promises(poem, pins, result.columns, result.width)
+  claim every other: List<Int> {
+    every width: Int {
+      if keeps_promises(poem, pins, other, width) { result.width <= width }
+    }
+  }
+
+  frame = Frame.of(poem, pins)
+  columns = tightest(frame.links, frame.mark_count)
+  proof frame_keeps_promises(poem, pins, columns)
+  prove every other: List<Int> {
+    every width: Int {
+      if keeps_promises(poem, pins, other, width) { columns[frame.right_edge] <= width }
+    }
+  } by {
+    if keeps_promises(poem, pins, other, width) {
+      spec framed = with_frame(poem, other, width, frame.mark_count)
+      promises_fit_frame(poem, pins, other, width, frame.mark_count)
+      prove is_layout(frame.links, frame.mark_count, framed)
+    }
+  }
+
+  Layout { columns: columns[..pins.mark_count], width: columns[frame.right_edge] }
+}
+
+// The rest of this file proves that the frame's links say no more and no less than the promises.
+
+spec fn all_hold(links: [Link], columns: [Int]) -> Bool {
+  every link in links { holds(link, columns) }
+}
+
+spec fn has_every_fence(poem: Poem, right_edge: Int, mark_count: Int) -> Bool {
+  poem.words.size <= right_edge < mark_count and every i in 0..poem.words.size {
+    if is_first(poem, i) { right_edge + 2 + poem.words[i].column < mark_count }
+  }
+}
+
+spec fn is_placed(poem: Poem, right_edge: Int, columns: [Int], i: Int) -> Bool {
+  word = poem.words.get(i) else return false
+  fence = right_edge + 1 + word.column
+  at(columns, i) + word.width <= at(columns, right_edge)
+    and if is_first(poem, i) {
+      at(columns, fence) <= at(columns, i) < at(columns, fence + 1)
+    } else {
+      at(columns, i - 1) + poem.words[i - 1].width < at(columns, i)
+    }
+}
+
+spec fn fences_rise(right_edge: Int, columns: [Int], end: Int) -> Bool {
+  every fence in right_edge + 2..end { at(columns, fence - 1) <= at(columns, fence) }
+}
+
+spec fn is_framed(poem: Poem, right_edge: Int, columns: [Int]) -> Bool {
+  fences_rise(right_edge, columns, columns.size)
+    and every i in 0..poem.words.size { is_placed(poem, right_edge, columns, i) }
+}
+
+proof fn later_fence_is_no_further_left(right_edge: Int, columns: [Int], a: Int, b: Int) {
+  require fences_rise(right_edge, columns, columns.size)
+  decreases b - a
+  claim if right_edge < a <= b < columns.size { at(columns, a) <= at(columns, b) }
+
+  if a < b {
+    later_fence_is_no_further_left(right_edge, columns, a, b - 1)
+  }
+}
+
+proof fn frame_keeps_promises(poem: Poem, pins: Pins, columns: [Int]) {
+  require has_every_fence(poem, pins.mark_count, columns.size)
+  require is_layout(pins.links, columns.size, columns), is_framed(poem, pins.mark_count, columns)
+  claim keeps_promises(poem, pins, columns[..pins.mark_count], columns[pins.mark_count])
+
+  spec first_fence = pins.mark_count + 1
+  prove every i in 0..poem.words.size {
+    every j in 0..poem.words.size {
+      if is_first(poem, i) and is_first(poem, j) and poem.words[i].column < poem.words[j].column {
+        at(columns, i) < at(columns, j)
+      }
+    }
+  } by {
+    later_fence_is_no_further_left(
+      pins.mark_count,
+      columns,
+      first_fence + poem.words[i].column + 1,
+      first_fence + poem.words[j].column,
+    )
+  }
+}
+
+// Where the fence for `column` can go: just right of the lines that began before that column. It
+// only looks at the first `count` words.
+spec fn fence_place(poem: Poem, columns: [Int], column: Int, count: Int) -> Int {
+  decreases count
+  claim result >= 0
+  claim every i in 0..count {
+    if began_before(poem, i, column) { at(columns, i) < result }
+  }
+
+  claim result == 0 or any i in 0..count {
+    began_before(poem, i, column) and at(columns, i) + 1 == result
+  }
+
+  if count <= 0 { return 0 }
+  earlier = fence_place(poem, columns, column, count - 1)
+  if began_before(poem, count - 1, column) {
+    max(earlier, at(columns, count - 1) + 1)
+  } else {
+    earlier
+  }
+}
+
+spec fn began_before(poem: Poem, i: Int, column: Int) -> Bool {
+  is_first(poem, i) and poem.words[i].column < column
+}
+
+spec fn with_frame(poem: Poem, columns: [Int], width: Int, mark_count: Int) -> [Int] {
+  fences = range_list(0, mark_count - columns.size - 1)
+  columns + [width] + fences.map(column => fence_place(poem, columns, column, poem.words.size))
+}
+
+proof fn promises_fit_frame(poem: Poem, pins: Pins, columns: [Int], width: Int, mark_count: Int) {
+  require has_every_fence(poem, pins.mark_count, mark_count)
+  require keeps_promises(poem, pins, columns, width)
+
+  spec framed = with_frame(poem, columns, width, mark_count)
+  claim is_layout(pins.links, mark_count, framed)
+  claim is_framed(poem, pins.mark_count, framed)
+  claim framed[pins.mark_count] == width
+}
