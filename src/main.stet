@@ -1,13 +1,23 @@
 // The command line, the input and the output. No other module uses a port.
 import cli
 import io
+import ./fitting
 import ./poem { Poem, Unreadable }
 
-// Reads a poem, and prints it with plain spaces.
-data Options { file: cli.File? }
+// Fits a spatial poem to a narrower page, and keeps its shape.
+type Command =
+  | fit(file: cli.File?, FitOptions)  // print the poem, fitted to a width
 
-Options is cli.Cli { file as "FILE" }
+data FitOptions {
+  width: Width,  // how many columns the page has
+}
 
+type Width = Int where it >= 1, "has to be at least 1"
+
+Command is cli.Cli
+FitOptions is cli.Cli { width as "-w --width COLUMNS" }
+
+const too_wide: u8 = 1
 const bad_request: u8 = 2
 const output_lost: u8 = 3
 
@@ -36,14 +46,23 @@ fn print(text: Str) {
   }
 }
 
-fn run(options: Options) {
-  poem = load(options.file)
-  print(poem.write(poem.columns()))
+fn fit(poem: Poem, options: FitOptions) {
+  columns = fitting.fit(poem, options.width) catch e {
+    fail Stop { exit_code: too_wide, message: "the narrowest width that works is {e.narrowest}" }
+  }
+
+  print(poem.write(columns))
+}
+
+fn run(command: Command) {
+  match command {
+    :fit(file, options) => fit(load(file), options)
+  }
 }
 
 fn main() -> u8 {
-  options = cli.read<Options>("poemfit") catch e { return cli.report(e) }
-  run(options) catch stop {
+  command = cli.read<Command>("poemfit") catch e { return cli.report(e) }
+  run(command) catch stop {
     io.print_error("poemfit: {stop.message}")
     return stop.exit_code
   }

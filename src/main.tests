@@ -11,25 +11,41 @@ fn bad_request_result(message: Str) -> CommandResult {
 
 test "a poem comes from a file or from standard input" with scenarios {
   with_tool(() => {
-    expect run_command("poem.txt") == CommandResult { stdout: "rain\n        falls\n" }
-    expect run_command("", input: "a  b") == CommandResult { stdout: "a  b\n" }
+    expect run_command("fit -w 40 poem.txt") == CommandResult { stdout: "rain\n        falls\n" }
+    expect run_command("fit -w 40", input: "a  b") == CommandResult { stdout: "a  b\n" }
   })
 }
 
 test "input that can't be read is refused" with scenarios {
   with_tool(() => {
-    expect run_command("x") == bad_request_result("\"x\": no such file or folder")
-    expect run_command("", input: [0xff])
+    expect run_command("fit -w 40 x") == bad_request_result("\"x\": no such file or folder")
+    expect run_command("fit -w 40", input: [0xff])
       == bad_request_result("the poem isn't plain text in UTF-8")
-    expect run_command("", input: "a\n\u{1b}")
+    expect run_command("fit -w 40", input: "a\n\u{1b}")
       == bad_request_result("line 2 has a control character, U+001B")
   })
 }
 
 test "a reader that goes away ends the tool with 141" with scenarios {
   with_tool(() => {
-    process = start_command("poem.txt")
+    process = start_command("fit -w 40 poem.txt")
     process.close_output()
     expect process.wait_for_exit(1m) == 141
+  })
+}
+
+test "the width has to be given, and be positive" with scenarios {
+  with_tool(() => {
+    expect run_command("fit poem.txt").exit_code == 2
+    expect run_command("fit poem.txt -w 0")
+      == bad_request_result("--width: has to be at least 1 (see --help)")
+  })
+}
+
+test "a poem that can't fit gets the narrowest width that works" with scenarios {
+  with_tool(() => {
+    expect run_command("fit poem.txt -w 5")
+      == CommandResult { exit_code: 1, stderr: "poemfit: the narrowest width that works is 6\n" }
+    expect run_command("fit poem.txt -w 6") == CommandResult { stdout: "rain\n falls\n" }
   })
 }

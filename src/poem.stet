@@ -59,6 +59,30 @@ pub fn Poem.starts_line(self, index: Int) -> Bool {
   index == 0 or @words[index - 1].line != @words[index].line
 }
 
+pub fn Poem.ends_line(self, index: Int) -> Bool {
+  index == @words.size - 1 or @starts_line(index + 1)
+}
+
+// The blank columns between a word and the one before it on its line, or the page's left edge.
+pub fn Poem.gap_before(self, index: Int) -> Int {
+  @words[index].column - if @starts_line(index) { 0 } else { @words[index - 1].end() }
+}
+
+// A line that has words, by the indexes of its first and last.
+pub data Row { line: Size, first: Size, last: Size }
+
+pub fn Poem.rows(self) -> List<Row> {
+  var rows = List<Row>(), first = 0
+  for last, word in @words {
+    if @ends_line(last) {
+      rows.push(Row { line: word.line, first, last })
+      first = last + 1
+    }
+  }
+
+  rows
+}
+
 pub fn Poem.width(self) -> Int { @words.map(word => word.end()).max() else 0 }
 
 // Where each word stands in the poem as it was written.

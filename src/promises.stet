@@ -185,6 +185,23 @@ pub fn narrowest(poem: Poem, pins: Pins) -> Layout {
   Layout { columns: columns[..pins.mark_count], width: columns[frame.right_edge] }
 }
 
+// Checks a layout of the frame's marks that unproved code has proposed, and drops the frame's own.
+pub fn approved(poem: Poem, pins: Pins, proposed: [Int], width: Int) -> List<Int> {
+  require poem.words.size <= pins.mark_count
+
+  claim keeps_promises(poem, pins, result, width)
+
+  frame = Frame.of(poem, pins)
+  is_sound = proposed.size == frame.mark_count
+    and proposed.all(column => column >= 0)
+    and proposed[frame.right_edge] <= width
+    and frame.links.all(link => proposed[link.from] + link.distance <= proposed[link.to])
+  if not is_sound { panic("the layout breaks a promise") }
+
+  proof frame_keeps_promises(poem, pins, proposed)
+  proposed[..pins.mark_count]
+}
+
 // The rest of this file proves that the frame's links say no more and no less than the promises.
 
 spec fn all_hold(links: [Link], columns: [Int]) -> Bool {
