@@ -26,7 +26,7 @@ pub fn fit(poem: Poem, width: Int) -> List<Int> {
 fn phrase_links(poem: Poem) -> List<Link> {
   var links = List<Link>()
   for index in 0..poem.words.size {
-    if not poem.starts_line(index) and poem.gap_before(index) == 1 {
+    if not poem.starts_phrase(index) {
       links.push(Link { from: index, to: index - 1, distance: -poem.words[index - 1].width - 1 })
     }
   }

@@ -3,9 +3,12 @@ import cli
 import io
 import ./fitting
 import ./poem { Poem, Unreadable }
+import ./reading { Reading }
+import ./report
 
 // Fits a spatial poem to a narrower page, and keeps its shape.
 type Command =
+  | read(file: cli.File?)             // list the poem's relationships, by name
   | fit(file: cli.File?, FitOptions)  // print the poem, fitted to a width
 
 data FitOptions {
@@ -46,6 +49,8 @@ fn print(text: Str) {
   }
 }
 
+fn read(poem: Poem) { print(report.overview(poem, Reading.of(poem))) }
+
 fn fit(poem: Poem, options: FitOptions) {
   columns = fitting.fit(poem, options.width) catch e {
     fail Stop { exit_code: too_wide, message: "the narrowest width that works is {e.narrowest}" }
@@ -56,6 +61,7 @@ fn fit(poem: Poem, options: FitOptions) {
 
 fn run(command: Command) {
   match command {
+    :read(file) => read(load(file))
     :fit(file, options) => fit(load(file), options)
   }
 }

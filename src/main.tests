@@ -49,3 +49,11 @@ test "a poem that can't fit gets the narrowest width that works" with scenarios 
     expect run_command("fit poem.txt -w 6") == CommandResult { stdout: "rain\n falls\n" }
   })
 }
+
+test "read lists the relationships" with scenarios {
+  with_tool(() => {
+    expect run_command("read", input: "a\nb\n") == CommandResult {
+      stdout: "   .\n1  a\n2  b\n\n  margin-1  lines 1-2  these lines begin in column 1\n",
+    }
+  })
+}

@@ -68,6 +68,13 @@ pub fn Poem.gap_before(self, index: Int) -> Int {
   @words[index].column - if @starts_line(index) { 0 } else { @words[index - 1].end() }
 }
 
+// A phrase is a run of words with single spaces between them.
+pub fn Poem.starts_phrase(self, index: Int) -> Bool {
+  @starts_line(index) or @gap_before(index) > 1
+}
+
+pub fn Poem.indexes(self) -> List<Size> { List.filled_by(@words.size, index => Size(index)) }
+
 // A line that has words, by the indexes of its first and last.
 pub data Row { line: Size, first: Size, last: Size }
 

@@ -1,0 +1,34 @@
+// The words of each relationship of one kind, as in "a b, c d".
+fn found(kind: relationship.Kind, lines: [Str]) -> Text {
+  poem = Poem.read(lines.join("\n"))
+  Reading.of(poem).relationships
+    .filter(relationship => relationship.kind == kind)
+    .map(relationship => relationship.words.map(word => poem.words[word].text).join(" "))
+    .join(", ")
+}
+
+test "lines that begin in the same column share a margin, however far apart" {
+  expect found(:margin, ["a", "  b", "", "", "", "", "c", " d", "  e"]) == "a c, b e"
+}
+
+test "words after a gap are aligned if they're near each other, or the same" {
+  expect found(:align, ["a    b", "unbroken", "c    d"]) == "b d"
+  expect found(:align, ["a    b", "", "", "", "", "c    d"]) == ""
+  expect found(:align, ["a    Hush", "", "", "", "", "c    hush"]) == "Hush hush"
+}
+
+test "a word inside a phrase is aligned with a phrase just over or under it" {
+  expect found(:align, ["ab  c", "the rain", "", "de  f"]) == "c rain f"
+  expect found(:align, ["I remember rain", "           wind", "           snow"])
+    == "rain wind snow"
+}
+
+test "a repeated word is aligned, unless its phrases already are" {
+  expect found(:align, ["under the bed", "   in the dark"]) == "the the"
+  expect found(:align, ["I am here", "I am gone"]) == ""
+}
+
+test "words that line up by chance inside phrases aren't aligned" {
+  expect found(:align, ["the rain fell", "and then rose"]) == ""
+  expect found(:align, ["ab  c", "", "the rain", "", "de  f"]) == "c f"
+}

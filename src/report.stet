@@ -1,0 +1,74 @@
+// All that the command says about a poem. Here, lines and columns count from 1.
+import unicode
+import ./lists { runs }
+import ./poem { Poem }
+import ./reading { Reading }
+import ./relationship { Relationship }
+
+// The poem under a ruler, and then its relationships.
+pub fn overview(poem: Poem, reading: Reading) -> Text {
+  found = if reading.relationships.is_empty() {
+    "No relationships were found.\n"
+  } else {
+    listing(poem, reading, List.filled_by(reading.relationships.size, index => Size(index)))
+  }
+
+  "{numbered(poem)}\n{found}"
+}
+
+fn numbered(poem: Poem) -> Text {
+  digits = "{poem.line_count}".size
+  var text = " ".repeat(digits + 2)
+  for column in 1..=poem.width() {
+    text.add(
+      if column % 10 == 0 { "{column / 10 % 10}" } else if column % 5 == 0 { "+" } else { "." }
+    )
+  }
+
+  text = "{text.trim_end()}\n"
+  for index, line in poem.write(poem.columns()).split('\n').list().first_items(poem.line_count) {
+    text.add("{"{index + 1}".pad_start(digits)}  {line}".trim_end() + "\n")
+  }
+
+  text
+}
+
+// A table of the relationships that have these indexes.
+fn listing(poem: Poem, reading: Reading, indexes: [Size]) -> Text {
+  var rows = List<List<Text>>()
+  for index in indexes {
+    relationship = reading.relationships[index]
+    lines = line_list(relationship.words.map(word => poem.words[word].line))
+    rows.push(["  {reading.names[index]}", lines, describe(poem, relationship)])
+  }
+
+  unicode.format_table(rows, [])
+}
+
+fn describe(poem: Poem, relationship: Relationship) -> Text {
+  column = poem.words[relationship.words[0]].column + 1
+  words = short_list(relationship.words.map(word => "\"{poem.words[word].text}\""))
+  match relationship.kind {
+    :margin => "these lines begin in column {column}"
+    :align => "{words} begin in column {column}"
+  }
+}
+
+// As in "lines 1, 3 and 5-8". The lines have to be in order.
+fn line_list(lines: [Size]) -> Text {
+  spans = runs(lines, (above, below) => below <= above + 1).map(span => {
+    (first, last) = (span[0] + 1, span[span.size - 1] + 1)
+    if first == last { "{first}" } else { "{first}-{last}" }
+  })
+
+  "{if lines.size == 1 { "line" } else { "lines" }} {short_list(spans)}"
+}
+
+// As in "a, b and c", or "a, b, c and 5 more".
+fn short_list(items: [Text]) -> Text {
+  match items {
+    [only] => only
+    [_, _, _, _, _, ..] => "{items[..3].join(", ")} and {items.size - 3} more"
+    else => "{items[..items.size - 1].join(", ")} and {items[items.size - 1]}"
+  }
+}
