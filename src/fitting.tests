@@ -1,6 +1,28 @@
-fn fitted(text: Str, width: Int) -> Text {
+// Every relationship is held, except for those that are named.
+fn request_for(text: Str, pin: Str = "", release: Str = "") -> Request {
   poem = Poem.read(text)
-  poem.write(fit(poem, width))
+  reading = Reading.of(poem)
+  stances = reading.names.map(name => {
+    if pin.contains(name) {
+      Stance.pinned
+    } else if release.contains(name) {
+      :released
+    } else {
+      :held
+    }
+  })
+
+  Request { poem, reading, stances }
+}
+
+// The fitted poem, followed by the names of whatever gave way.
+fn fitted(text: Str, width: Int, pin: Str = "", release: Str = "") -> Text {
+  request = request_for(text, pin, release)
+  match fit(request, width) {
+    :fitted(columns, gave_way) =>
+      request.poem.write(columns) + gave_way.map(index => request.reading.names[index]).join(" ")
+    :too_wide(narrowest) => "needs {narrowest}"
+  }
 }
 
 test "a poem that fits keeps its spacing" {
@@ -25,6 +47,31 @@ test "one full line doesn't flatten the others" {
   expect fitted("aaaaa  bbbbb\nc      d\n", 11) == "aaaaa bbbbb\nc     d\n"
 }
 
-test "a poem that can't fit is refused" {
-  expect fitted("a   b\n", 2) fails TooWide { narrowest: 3 }
+test "a poem that can't fit is refused" { expect fitted("a   b\n", 2) == "needs 3" }
+
+const aligned = "morning       a\ni             waited\n"
+
+test "an alignment is held while there's room for it" {
+  expect fitted(aligned, 15) == "morning  a\ni        waited\n"
+  expect fitted(aligned, 14) == "morning a\ni       waited\n"
+  expect width_for_everything(request_for(aligned)) == 14
+}
+
+test "with no room, a held alignment gives way, and a pinned one refuses the poem" {
+  expect fitted(aligned, 13) == "morning   a\ni      waited\nalign-1"
+  expect fitted(aligned, 13, pin: "align-1") == "needs 14"
+}
+
+test "a released alignment isn't held, or reported" {
+  expect fitted(aligned, 15, release: "align-1") == "morning    a\ni        waited\n"
+}
+
+test "one long line leaves an alignment, and the others stay in it" {
+  expect fitted("a         b\nc         dddddd\neeeeeee   f\ngg        h\n", 10)
+    == "a   b\nc   dddddd\neeeeeee  f\ngg  h\nalign-1"
+}
+
+test "lines that began together part, if a pin leaves no other way" {
+  expect fitted("aaaa   b\n       c\n\n\n\n\n\n       ddddd\n", 6, pin: "align-1")
+    == "aaaa b\n     c\n\n\n\n\n\n ddddd\nmargin-1"
 }

@@ -1,7 +1,7 @@
 // The command line, the input and the output. No other module uses a port.
 import cli
 import io
-import ./fitting
+import ./fitting { Request, Stance }
 import ./poem { Poem, Unreadable }
 import ./reading { Reading }
 import ./report
@@ -49,14 +49,25 @@ fn print(text: Str) {
   }
 }
 
+// Messages go to standard error, so that they never end up on the card.
+fn tell(message: Str) { io.print_error("poemfit: {message}") }
+
 fn read(poem: Poem) { print(report.overview(poem, Reading.of(poem))) }
 
-fn fit(poem: Poem, options: FitOptions) {
-  columns = fitting.fit(poem, options.width) catch e {
-    fail Stop { exit_code: too_wide, message: "the narrowest width that works is {e.narrowest}" }
+fn fit(take poem: Poem, options: FitOptions) {
+  reading = Reading.of(poem)
+  stances = List.filled(reading.relationships.size, Stance.held)
+  request = Request { poem, reading, stances }
+  match fitting.fit(request, options.width) {
+    :fitted(columns, gave_way) => {
+      print(request.poem.write(columns))
+      if not gave_way.is_empty() { tell(report.gave_way(request, options.width, gave_way)) }
+    }
+    :too_wide(narrowest) => fail Stop {
+      exit_code: too_wide,
+      message: "the narrowest width that works is {narrowest}",
+    }
   }
-
-  print(poem.write(columns))
 }
 
 fn run(command: Command) {
@@ -69,7 +80,7 @@ fn run(command: Command) {
 fn main() -> u8 {
   command = cli.read<Command>("poemfit") catch e { return cli.report(e) }
   run(command) catch stop {
-    io.print_error("poemfit: {stop.message}")
+    tell(stop.message)
     return stop.exit_code
   }
 

@@ -57,3 +57,18 @@ test "read lists the relationships" with scenarios {
     }
   })
 }
+
+const aligned = "morning       a\ni             waited\n"
+
+test "what gave way is named, apart from the poem" with scenarios {
+  stderr = """
+    poemfit: to fit in 10 columns, 1 relationship gave way:
+      align-1  lines 1-2  "a" and "waited" begin in column 15
+    Nothing gives way at 14 columns.
+
+    """
+  with_tool(() => {
+    expect run_command("fit -w 10", input: aligned)
+      == CommandResult { stdout: "morning  a\ni   waited\n", stderr }
+  })
+}

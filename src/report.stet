@@ -1,5 +1,6 @@
 // All that the command says about a poem. Here, lines and columns count from 1.
 import unicode
+import ./fitting { Request }
 import ./lists { runs }
 import ./poem { Poem }
 import ./reading { Reading }
@@ -31,6 +32,12 @@ fn numbered(poem: Poem) -> Text {
   }
 
   text
+}
+
+pub fn gave_way(request: Request, width: Int, indexes: [Size]) -> Text {
+  "to fit in {width.with_noun("column")}, {indexes.size.with_noun("relationship")} gave way:\n"
+    + listing(request.poem, request.reading, indexes)
+    + "Nothing gives way at {fitting.width_for_everything(request)} columns."
 }
 
 // A table of the relationships that have these indexes.
