@@ -1,8 +1,9 @@
 // The command line, the input and the output. No other module uses a port.
 import cli
 import io
-import ./fitting { Request, Stance }
-import ./poem { Poem, Unreadable }
+import ./choices
+import ./fitting { Request }
+import ./poem { Poem }
 import ./reading { Reading }
 import ./report
 
@@ -13,12 +14,18 @@ type Command =
 
 data FitOptions {
   width: Width,  // how many columns the page has
+  // never let these give way: a name such as align-2, a kind such as align, or all
+  pin: List<Text>,
+  release: List<Text>,  // don't hold these
 }
 
 type Width = Int where it >= 1, "has to be at least 1"
 
 Command is cli.Cli
-FitOptions is cli.Cli { width as "-w --width COLUMNS" }
+
+FitOptions is cli.Cli {
+  width as "-w --width COLUMNS", pin as "-p --pin NAMES", release as "-r --release NAMES"
+}
 
 const too_wide: u8 = 1
 const bad_request: u8 = 2
@@ -32,14 +39,8 @@ fn load(file: cli.File?) -> Poem {
     fail Stop { exit_code: bad_request, message: "{e}" }
   }
 
-  Poem.read(bytes) catch e { fail Stop { exit_code: bad_request, message: explain(e) } }
-}
-
-fn explain(problem: Unreadable) -> Text {
-  match problem {
-    :not_utf8 => "the poem isn't plain text in UTF-8"
-    :control_character(line, code) =>
-      "line {line + 1} has a control character, U+{code.hex(4).upper_ascii()}"
+  Poem.read(bytes) catch e {
+    fail Stop { exit_code: bad_request, message: report.unreadable(e) }
   }
 }
 
@@ -56,7 +57,10 @@ fn read(poem: Poem) { print(report.overview(poem, Reading.of(poem))) }
 
 fn fit(take poem: Poem, options: FitOptions) {
   reading = Reading.of(poem)
-  stances = List.filled(reading.relationships.size, Stance.held)
+  stances = choices.stances(reading, options.pin, options.release) catch e {
+    fail Stop { exit_code: bad_request, message: report.bad_choice(e) }
+  }
+
   request = Request { poem, reading, stances }
   match fitting.fit(request, options.width) {
     :fitted(columns, gave_way) => {

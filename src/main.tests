@@ -72,3 +72,16 @@ test "what gave way is named, apart from the poem" with scenarios {
       == CommandResult { stdout: "morning  a\ni   waited\n", stderr }
   })
 }
+
+test "the poet can pin and release relationships" with scenarios {
+  with_tool(() => {
+    expect run_command("fit -w 10 --pin align-1", input: aligned).exit_code == 1
+    expect run_command("fit -w 10 --pin all --release align-1", input: aligned)
+      == CommandResult { stdout: "morning  a\ni   waited\n" }
+    expect run_command("fit -w 10 --pin align-2", input: aligned) == bad_request_result(
+      "the poem has no relationship named \"align-2\". `poemfit read` lists them"
+    )
+    expect run_command("fit -w 10 -p all -r all", input: aligned)
+      == bad_request_result("\"all\" can't be both pinned and released")
+  })
+}

@@ -1,10 +1,26 @@
 // All that the command says about a poem. Here, lines and columns count from 1.
 import unicode
+import ./choices { BadChoice }
 import ./fitting { Request }
 import ./lists { runs }
-import ./poem { Poem }
+import ./poem { Poem, Unreadable }
 import ./reading { Reading }
 import ./relationship { Relationship }
+
+pub fn unreadable(problem: Unreadable) -> Text {
+  match problem {
+    :not_utf8 => "the poem isn't plain text in UTF-8"
+    :control_character(line, code) =>
+      "line {line + 1} has a control character, U+{code.hex(4).upper_ascii()}"
+  }
+}
+
+pub fn bad_choice(problem: BadChoice) -> Text {
+  match problem {
+    :unknown(name) => "the poem has no relationship named \"{name}\". `poemfit read` lists them"
+    :both(name) => "\"{name}\" can't be both pinned and released"
+  }
+}
 
 // The poem under a ruler, and then its relationships.
 pub fn overview(poem: Poem, reading: Reading) -> Text {
