@@ -69,7 +69,7 @@ fn fit(take poem: Poem, options: FitOptions) {
     }
     :too_wide(narrowest) => fail Stop {
       exit_code: too_wide,
-      message: "the narrowest width that works is {narrowest}",
+      message: report.too_wide(request, options.width, narrowest),
     }
   }
 }

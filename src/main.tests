@@ -43,9 +43,17 @@ test "the width has to be given, and be positive" with scenarios {
 }
 
 test "a poem that can't fit gets the narrowest width that works" with scenarios {
+  stderr = """
+    poemfit: the poem doesn't fit in 3 columns.
+    These lines are too wide, whatever is released:
+      line 1 needs 4 columns for its words
+      line 2 needs 5 columns for its words, and 1 more to stay stepped in from line 1
+    The narrowest width that works is 6.
+
+    """
   with_tool(() => {
-    expect run_command("fit poem.txt -w 5")
-      == CommandResult { exit_code: 1, stderr: "poemfit: the narrowest width that works is 6\n" }
+    expect run_command("fit poem.txt -w 3") == CommandResult { exit_code: 1, stderr }
+    expect run_command("fit poem.txt -w 5").exit_code == 1
     expect run_command("fit poem.txt -w 6") == CommandResult { stdout: "rain\n falls\n" }
   })
 }
@@ -83,5 +91,20 @@ test "the poet can pin and release relationships" with scenarios {
     )
     expect run_command("fit -w 10 -p all -r all", input: aligned)
       == bad_request_result("\"all\" can't be both pinned and released")
+  })
+}
+
+test "a refusal names the pins that make the poem too wide" with scenarios {
+  stderr = """
+    poemfit: the poem doesn't fit in 10 columns.
+    These pins make it too wide:
+      align-1  lines 1-2  "a" and "waited" begin in column 15
+    With align-1 released, it fits in 10 columns.
+    The narrowest width that works is 14.
+
+    """
+  with_tool(() => {
+    expect run_command("fit -w 10 --pin all", input: aligned)
+      == CommandResult { exit_code: 1, stderr }
   })
 }

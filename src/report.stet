@@ -1,5 +1,6 @@
 // All that the command says about a poem. Here, lines and columns count from 1.
 import unicode
+import ./blame { Blame, LongLine }
 import ./choices { BadChoice }
 import ./fitting { Request }
 import ./lists { runs }
@@ -54,6 +55,33 @@ pub fn gave_way(request: Request, width: Int, indexes: [Size]) -> Text {
   "to fit in {width.with_noun("column")}, {indexes.size.with_noun("relationship")} gave way:\n"
     + listing(request.poem, request.reading, indexes)
     + "Nothing gives way at {fitting.width_for_everything(request)} columns."
+}
+
+pub fn too_wide(request: Request, width: Int, narrowest: Int) -> Text {
+  blame = Blame.of(request, width)
+  var text = "the poem doesn't fit in {width.with_noun("column")}.\n"
+  if not blame.long_lines.is_empty() {
+    text.add("These lines are too wide, whatever is released:\n")
+    for long_line in blame.long_lines { text.add("  {describe_long_line(long_line, blame)}\n") }
+  }
+
+  if not blame.pins.is_empty() {
+    to_release = blame.to_release.map(pin => request.reading.names[pin]).join(",")
+    text.add("These pins make it too wide:\n")
+    text.add(listing(request.poem, request.reading, blame.pins))
+    text.add("With {to_release} released, it fits in {blame.relieved_width} columns.\n")
+  }
+
+  text + "The narrowest width that works is {narrowest}."
+}
+
+fn describe_long_line(long_line: LongLine, blame: Blame) -> Text {
+  words = "line {long_line.line + 1} needs {long_line.width.with_noun("column")} for its words"
+  if long_line.indent == 0 { return words }
+
+  // With nothing pinned, a line is indented by one column for each margin to its left.
+  lines = line_list(blame.lines_by_indent[..long_line.indent].sorted())
+  "{words}, and {long_line.indent} more to stay stepped in from {lines}"
 }
 
 // A table of the relationships that have these indexes.

@@ -1,0 +1,84 @@
+// Works out what makes a poem too wide.
+import ./board { Board }
+import ./fitting { Request }
+import ./poem { Poem }
+import ./promises { Frame, Layout, Pins }
+
+// A line that's too wide even with nothing pinned. Its words take `width` columns when they're
+// closed up, and it has to begin `indent` columns in, to stay right of the lines that began left
+// of it.
+pub data LongLine { line: Size, width: Int, indent: Int }
+
+pub data Blame {
+  long_lines: List<LongLine>,
+
+  // For each column that a line began in, from left to right, the first line that did.
+  lines_by_indent: List<Size>,
+
+  // The pins that are too wide, alone or together.
+  pins: List<Size>,
+
+  // Releasing these of them fits the poem in `relieved_width`, and none of them could be kept.
+  to_release: List<Size>,
+
+  // The width that was asked for, unless the long lines need more.
+  relieved_width: Int,
+}
+
+pub fn Blame.of(request: Request, width: Int) -> Blame {
+  poem = request.poem
+  no_pins = Pins { links: [], mark_count: request.reading.mark_count }
+  unpinned = promises.narrowest(poem, no_pins)
+  relieved_width = max(width, unpinned.width)
+  board = Board(Frame.of(poem, no_pins), relieved_width)
+  to_release = refused(request, board, request.with_stance(:pinned))
+  Blame {
+    long_lines: long_lines(poem, unpinned, width),
+    lines_by_indent: lines_by_indent(poem),
+    pins: with_rivals(request, board, to_release),
+    to_release,
+    relieved_width,
+  }
+}
+
+fn long_lines(poem: Poem, unpinned: Layout, width: Int) -> List<LongLine> {
+  var lines = List<LongLine>()
+  for row in poem.rows() {
+    indent = unpinned.columns[row.first]
+    end = unpinned.columns[row.last] + poem.words[row.last].width
+    if end > width {
+      lines.push(LongLine { line: row.line, width: end - indent, indent })
+    }
+  }
+
+  lines
+}
+
+fn lines_by_indent(poem: Poem) -> List<Size> {
+  var rows = poem.rows().sorted_by(row => poem.words[row.first].column)
+  rows.dedup_by(row => poem.words[row.first].column)
+  rows.map(row => row.line)
+}
+
+// Tries the pins in order, and returns those that don't fit beside the earlier ones.
+fn refused(request: Request, take board: Board, pins: [Size]) -> List<Size> {
+  var crowded_out = List<Size>()
+  for pin in pins {
+    if not board.try_hold(request.reading.relationships[pin].links) { crowded_out.push(pin) }
+  }
+
+  crowded_out
+}
+
+// Pins that are only too wide together are all to blame, and not just the one that was tried last.
+// So try those that are known first, and see which others that crowds out, until no more turn up.
+fn with_rivals(request: Request, board: Board, suspects: [Size]) -> List<Size> {
+  var blamed = Set.of(suspects), known_count = 0
+  while blamed.size > known_count {
+    known_count = blamed.size
+    order = request.with_stance(:pinned).sorted_by(pin => not blamed.has(pin))
+    blamed.extend(refused(request, copy board, order))
+  }
+
+  blamed.keys().sorted()
+}

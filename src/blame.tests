@@ -1,0 +1,35 @@
+import ./choices
+import ./reading { Reading }
+
+fn all_pinned(lines: [Str]) -> Request {
+  poem = Poem.read(lines.join("\n"))
+  reading = Reading.of(poem)
+  stances = choices.stances(reading, ["all"], [])
+  Request { poem, reading, stances }
+}
+
+// The pins that are blamed, and those that are enough to release.
+fn blamed(request: Request, width: Int) -> (Text, Text) {
+  blame = Blame.of(request, width)
+  names = request.reading.names
+  (blame.pins.map(pin => names[pin]).join(" "), blame.to_release.map(pin => names[pin]).join(" "))
+}
+
+test "a line is too long for its words, or for the lines that it has to stay right of" {
+  blame = Blame.of(all_pinned(["      ab   cd", "abcdefg", "", "  a", "  abcde"]), 6)
+  expect blame.long_lines
+    == [LongLine { line: 0, width: 5, indent: 2 }, LongLine { line: 1, width: 7, indent: 0 }]
+  expect blame.lines_by_indent == [1, 3, 0]
+  expect blame.relieved_width == 7
+}
+
+test "a pin that costs nothing isn't blamed" {
+  request = all_pinned(["morning   a", "i         waited", "unbroken-line", "x  y", "z  w"])
+  expect blamed(request, 13) == ("align-1", "align-1")
+}
+
+test "pins that are only too wide together are all blamed, and releasing one is enough" {
+  request =
+    all_pinned(["aaaa  b", "c     dddd  e", "ffffffff    gggg  h", "iiiiiiiiiiii      jjjj"])
+  expect blamed(request, 18) == ("align-1 align-2 align-3", "align-3")
+}
