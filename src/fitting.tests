@@ -66,12 +66,18 @@ test "a released alignment isn't held, or reported" {
   expect fitted(aligned, 15, release: "align-1") == "morning    a\ni        waited\n"
 }
 
-test "one long line leaves an alignment, and the others stay in it" {
+test "one long line leaves a voice's margin, and the others stay in it" {
   expect fitted("a         b\nc         dddddd\neeeeeee   f\ngg        h\n", 10)
-    == "a   b\nc   dddddd\neeeeeee  f\ngg  h\nalign-1"
+    == "a   b\nc   dddddd\neeeeeee  f\ngg  h\nvoices-1"
 }
 
 test "lines that began together part, if a pin leaves no other way" {
   expect fitted("aaaa   b\n       c\n\n\n\n\n\n       ddddd\n", 6, pin: "align-1")
     == "aaaa b\n     c\n\n\n\n\n\n ddddd\nmargin-1"
+}
+
+test "voices stay side by side, even where only one of them speaks" {
+  text = "a           x\nlonger\n            yyyy\nb           z\n"
+  expect fitted(text, 12) == "a       x\nlonger\n        yyyy\nb       z\n"
+  expect fitted(text, 11, pin: "voices-1") == "needs 12"
 }

@@ -2,15 +2,33 @@
 import ./alignments
 import ./poem { Poem }
 import ./relationship { Relationship }
+import ./voices
 
 // The relationships are in order of kind, and then of where they begin. `names` has one for each,
 // such as align-2. Their links join `mark_count` marks, of which the first are the poem's words.
 pub data Reading { relationships: List<Relationship>, names: List<Text>, mark_count: Size }
 
 pub fn Reading.of(poem: Poem) -> Reading {
-  var relationships = alignments.margins(poem) + alignments.aligned_starts(poem)
+  voices_found = voices.find(poem)
+  var relationships = alignments.margins(poem)
+    + voices_found
+    + apart_from(voices_found, alignments.aligned_starts(poem))
   relationships.sort_by(found => (Int(found.kind), found.words[0]))
   Reading { relationships, names: names_of(relationships), mark_count: poem.words.size }
+}
+
+// Leaves out what only describes part of a voice again, so that releasing the voice frees its
+// words.
+fn apart_from(voices_found: [Relationship], others: [Relationship]) -> List<Relationship> {
+  var voice_of = Map<Size, Size>()
+  for index, voice in voices_found {
+    for word in voice.words { voice_of[word] = index }
+  }
+
+  others.filter(other => {
+    voice = voice_of.get(other.words[0])
+    voice is none or other.words.any(word => voice_of.get(word) != voice)
+  })
 }
 
 fn names_of(relationships: [Relationship]) -> List<Text> {

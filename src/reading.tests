@@ -32,3 +32,19 @@ test "words that line up by chance inside phrases aren't aligned" {
   expect found(:align, ["the rain fell", "and then rose"]) == ""
   expect found(:align, ["ab  c", "", "the rain", "", "de  f"]) == "c f"
 }
+
+test "phrases with a margin and a gutter are a voice, and aren't listed again as aligned" {
+  lines = ["a a    x", "b", "", "       y", "c c c  z"]
+  expect found(:voices, lines) == "x y z" and found(:align, lines) == ""
+}
+
+test "two voices may take turns, but a staircase isn't a voice" {
+  expect found(:voices, ["a", "    x", "b", "    y", "c", "    z"]) == "x y z"
+  expect found(:voices, ["a", "   b", "      x", "a", "   b", "      y", "a", "   b", "      z"])
+    == ""
+}
+
+test "a line across the gutter ends a voice" {
+  lines = ["a   x", "b   y", "across", "c   z"]
+  expect found(:voices, lines) == "" and found(:align, lines) == "x y z"
+}

@@ -101,6 +101,7 @@ fn describe(poem: Poem, relationship: Relationship) -> Text {
   words = short_list(relationship.words.map(word => "\"{poem.words[word].text}\""))
   match relationship.kind {
     :margin => "these lines begin in column {column}"
+    :voices => "a parallel voice runs down column {column}: {words}"
     :align => "{words} begin in column {column}"
   }
 }
