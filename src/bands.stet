@@ -10,6 +10,11 @@ pub data Band { start: Int, end: Int }
 
 pub fn Band.size(self) -> Int { @end - @start }
 
+// The result's size isn't positive if they don't overlap.
+pub fn Band.overlap(self, other: Band) -> Band {
+  Band { start: max(@start, other.start), end: min(@end, other.end) }
+}
+
 // The nearest words of a row that begin before the band, and that don't.
 pub fn Band.banks(self, poem: Poem, row: Row) -> (Size?, Size?) {
   words = poem.words[row.first..row.last + 1]

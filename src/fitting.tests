@@ -81,3 +81,15 @@ test "voices stay side by side, even where only one of them speaks" {
   expect fitted(text, 12) == "a       x\nlonger\n        yyyy\nb       z\n"
   expect fitted(text, 11, pin: "voices-1") == "needs 12"
 }
+
+test "a straight channel stays straight, and two columns wide" {
+  text = "a         xxxx\nbbbbb       y\ncc       zzz\n"
+  expect fitted(text, 11) == "a      xxxx\nbbbbb    y\ncc     zzz\n"
+  expect fitted(text, 10, pin: "channel-1") == "needs 11"
+}
+
+test "a winding channel stays unbroken" {
+  text = "a     xxxxxxx\nbbbb      yyy\ncccccccc     z\n"
+  expect fitted(text, 13, pin: "channel-1") == "a     xxxxxxx\nbbbb      yyy\ncccccccc    z\n"
+  expect fitted(text, 12, pin: "channel-1") == "needs 13"
+}

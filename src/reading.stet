@@ -1,5 +1,6 @@
 // Reads a poem for all its relationships, and names them.
 import ./alignments
+import ./channels
 import ./poem { Poem }
 import ./relationship { Relationship }
 import ./voices
@@ -9,12 +10,12 @@ import ./voices
 pub data Reading { relationships: List<Relationship>, names: List<Text>, mark_count: Size }
 
 pub fn Reading.of(poem: Poem) -> Reading {
+  var mark_count: Size = poem.words.size
   voices_found = voices.find(poem)
-  var relationships = alignments.margins(poem)
-    + voices_found
-    + apart_from(voices_found, alignments.aligned_starts(poem))
+  others = alignments.aligned_starts(poem) + channels.find(poem, edit mark_count)
+  var relationships = alignments.margins(poem) + voices_found + apart_from(voices_found, others)
   relationships.sort_by(found => (Int(found.kind), found.words[0]))
-  Reading { relationships, names: names_of(relationships), mark_count: poem.words.size }
+  Reading { relationships, names: names_of(relationships), mark_count }
 }
 
 // Leaves out what only describes part of a voice again, so that releasing the voice frees its

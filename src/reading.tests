@@ -48,3 +48,18 @@ test "a line across the gutter ends a voice" {
   lines = ["a   x", "b   y", "across", "c   z"]
   expect found(:voices, lines) == "" and found(:align, lines) == "x y z"
 }
+
+test "three gaps that run into each other are a channel, even if it winds" {
+  expect found(:channel, ["a     x", "bbb     y", "cc   z"]) == "x y z"
+  expect found(:channel, ["a   x", "bbb   y", "ccccc   z"]) == "x y z"
+  expect found(:channel, ["a     x", "bbb     y"]) == ""
+}
+
+test "a channel passes a short line, but not a line across it" {
+  expect found(:channel, ["a     x", "b", "", "ccc     y", "dd   z"]) == "x y z"
+  expect found(:channel, ["a     x", "bb bb bb", "ccc     y", "dd   z"]) == ""
+}
+
+test "a voice's gutter isn't listed again as a channel" {
+  expect found(:channel, ["a    x", "b    y", "c    z"]) == ""
+}

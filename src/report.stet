@@ -103,6 +103,7 @@ fn describe(poem: Poem, relationship: Relationship) -> Text {
     :margin => "these lines begin in column {column}"
     :voices => "a parallel voice runs down column {column}: {words}"
     :align => "{words} begin in column {column}"
+    :channel => "a white channel runs down before {words}"
   }
 }
 
