@@ -93,3 +93,17 @@ test "a winding channel stays unbroken" {
   expect fitted(text, 13, pin: "channel-1") == "a     xxxxxxx\nbbbb      yyy\ncccccccc    z\n"
   expect fitted(text, 12, pin: "channel-1") == "needs 13"
 }
+
+test "a dropped line still picks up where the one above leaves off" {
+  text = "a         b\n            cc\n                    d\n"
+  expect fitted(text, 8) == "a b\n    cc\n       d\n"
+  expect fitted(text, 12) == "a    b\n       cc\n           d\n"
+  expect fitted(text, 7, pin: "steps-1") == "needs 8"
+}
+
+test "held steps stay visible, and released ones still keep their order" {
+  text = "        cccccc\n    bbbbbb\naaaaaa\n"
+  expect fitted(text, 10) == "    cccccc\n  bbbbbb\naaaaaa\n"
+  expect fitted(text, 8, release: "steps-1") == "  cccccc\n bbbbbb\naaaaaa\n"
+  expect fitted(text, 7, release: "steps-1") == "needs 8"
+}

@@ -51,10 +51,17 @@ test "a poem that can't fit gets the narrowest width that works" with scenarios 
     The narrowest width that works is 6.
 
     """
+  gave_way = """
+    poemfit: to fit in 6 columns, 1 relationship gave way:
+      steps-1  lines 1-2  "rain" and "falls" step to the right
+    Nothing gives way at 10 columns.
+
+    """
   with_tool(() => {
     expect run_command("fit poem.txt -w 3") == CommandResult { exit_code: 1, stderr }
     expect run_command("fit poem.txt -w 5").exit_code == 1
-    expect run_command("fit poem.txt -w 6") == CommandResult { stdout: "rain\n falls\n" }
+    expect run_command("fit poem.txt -w 6")
+      == CommandResult { stdout: "rain\n falls\n", stderr: gave_way }
   })
 }
 

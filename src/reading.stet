@@ -3,6 +3,7 @@ import ./alignments
 import ./channels
 import ./poem { Poem }
 import ./relationship { Relationship }
+import ./steps
 import ./voices
 
 // The relationships are in order of kind, and then of where they begin. `names` has one for each,
@@ -12,7 +13,7 @@ pub data Reading { relationships: List<Relationship>, names: List<Text>, mark_co
 pub fn Reading.of(poem: Poem) -> Reading {
   var mark_count: Size = poem.words.size
   voices_found = voices.find(poem)
-  others = alignments.aligned_starts(poem) + channels.find(poem, edit mark_count)
+  others = alignments.aligned_starts(poem) + steps.find(poem) + channels.find(poem, edit mark_count)
   var relationships = alignments.margins(poem) + voices_found + apart_from(voices_found, others)
   relationships.sort_by(found => (Int(found.kind), found.words[0]))
   Reading { relationships, names: names_of(relationships), mark_count }
@@ -27,8 +28,10 @@ fn apart_from(voices_found: [Relationship], others: [Relationship]) -> List<Rela
   }
 
   others.filter(other => {
-    voice = voice_of.get(other.words[0])
-    voice is none or other.words.any(word => voice_of.get(word) != voice)
+    // One step into a voice is just that voice taking its turn.
+    words = if other.kind == :steps { other.words[1..] } else { other.words[..] }
+    voice = voice_of.get(words[0])
+    voice is none or words.any(word => voice_of.get(word) != voice)
   })
 }
 

@@ -63,3 +63,15 @@ test "a channel passes a short line, but not a line across it" {
 test "a voice's gutter isn't listed again as a channel" {
   expect found(:channel, ["a    x", "b    y", "c    z"]) == ""
 }
+
+test "three lines that move one way are steps" {
+  expect found(:steps, ["aaaa", "  bbbb", "", "   cccc", " dddd", "eeee"])
+    == "aaaa bbbb cccc, cccc dddd eeee"
+  expect found(:steps, ["aaaa", "  bbbb", "cccc", "  dddd"]) == ""
+  expect found(:steps, ["aaaa", "  bbbb", "", "", "    cccc"]) == ""
+}
+
+test "a line that drops from the end of another is a step, unless it's a voice's turn" {
+  expect found(:steps, ["a a", "    b", "c"]) == "a b"
+  expect found(:steps, ["a", "    x", "b", "    y", "c", "    z"]) == ""
+}

@@ -97,12 +97,17 @@ fn listing(poem: Poem, reading: Reading, indexes: [Size]) -> Text {
 }
 
 fn describe(poem: Poem, relationship: Relationship) -> Text {
-  column = poem.words[relationship.words[0]].column + 1
+  first = poem.words[relationship.words[0]]
+  column = first.column + 1
   words = short_list(relationship.words.map(word => "\"{poem.words[word].text}\""))
   match relationship.kind {
     :margin => "these lines begin in column {column}"
     :voices => "a parallel voice runs down column {column}: {words}"
     :align => "{words} begin in column {column}"
+    :steps => {
+      is_rightward = poem.words[relationship.words[1]].column > first.column
+      "{words} step to the {if is_rightward { "right" } else { "left" }}"
+    }
     :channel => "a white channel runs down before {words}"
   }
 }

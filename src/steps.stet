@@ -1,0 +1,62 @@
+// Finds stepped lines: lines that follow each other, and each begin further to one side.
+import ./bands { visible_width }
+import ./links { Link, locked }
+import ./lists { runs }
+import ./poem { Poem, Row }
+import ./relationship { Relationship }
+
+// Steps carry on over one blank line.
+const most_lines_apart = 2
+
+// Two lines are enough if the second drops from the end of the first.
+const least_lines = 3
+
+pub fn find(poem: Poem) -> List<Relationship> {
+  var found = List<Relationship>()
+  for direction in [1, -1] {
+    for flight in runs(poem.rows(), (above, below) => is_step(poem, above, below, direction)) {
+      is_dropped_line =
+        flight.size == 2 and direction == 1 and clearance(poem, flight[0], flight[1]) >= 0
+      if flight.size < least_lines and not is_dropped_line { continue }
+
+      rightward = if direction == 1 { copy flight } else { flight.reversed() }
+      var links = List<Link>()
+      for at in 1..rightward.size {
+        links.append(step_links(poem, rightward[at - 1], rightward[at]))
+      }
+
+      found.push(Relationship { kind: :steps, words: flight.map(row => row.first), links })
+    }
+  }
+
+  found
+}
+
+fn is_step(poem: Poem, above: Row, below: Row, direction: Int) -> Bool {
+  below.line - above.line <= most_lines_apart and step_size(poem, above, below).sign() == direction
+}
+
+fn step_size(poem: Poem, from: Row, to: Row) -> Int {
+  poem.words[to.first].column - poem.words[from.first].column
+}
+
+// The blank columns from the end of one line to the start of another. It's negative if they
+// overlap.
+fn clearance(poem: Poem, left: Row, right: Row) -> Int {
+  poem.words[right.first].column - poem.words[left.last].end()
+}
+
+// A line that picked up just where its neighbor left off still does, one that began clear of it
+// still does, and any other step stays large enough to see.
+fn step_links(poem: Poem, left: Row, right: Row) -> List<Link> {
+  last_width = poem.words[left.last].width
+  match clearance(poem, left, right) {
+    0 => locked(left.last, right.first, last_width)
+    1 => locked(left.last, right.first, last_width + 1)
+    blanks if blanks > 1 => [Link { from: left.last, to: right.first, distance: last_width + 1 }]
+    else => {
+      distance = min(step_size(poem, left, right), visible_width)
+      [Link { from: left.first, to: right.first, distance }]
+    }
+  }
+}
