@@ -7,7 +7,7 @@ import ./promises { Frame }
 pub type Board {
   pub readonly columns: List<Int>,
   pub readonly right_edge: Size,
-  width: Int,
+  pub readonly width: Int,
   links: List<Link> = [],
   links_from: List<List<LinkId>>,  // for each mark
 }

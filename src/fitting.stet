@@ -5,6 +5,7 @@ import ./poem { Poem }
 import ./promises { Frame, Pins, keeps_promises }
 import ./reading { Reading }
 import ./spread
+import ./steps
 
 // A held relationship gives way if there's no room for it, and a pinned one never does.
 pub type Stance = pinned | held | released
@@ -104,10 +105,18 @@ fn arrange(request: Request, width: Int) -> List<Int> {
   }
 
   // One long line shouldn't undo a relationship for all the others, so keep what can be kept.
+  // Steps are the exception, since the first few would take all the room.
+  crowded_out.retain(index => request.reading.relationships[index].kind != :steps)
   for link in request.links_of(crowded_out) { _ = board.try_hold([link]) }
 
-  spread.spread(request.poem, edit board)
+  spread.spread(request.poem, even_stairs(request), edit board)
   board.columns
+}
+
+fn even_stairs(request: Request) -> List<List<Size>> {
+  (request.with_stance(:pinned) + request.with_stance(:held))
+    .filter(index => request.reading.relationships[index].kind == :steps)
+    .flat_map(index => steps.even_stairs(request.poem, request.reading.relationships[index]))
 }
 
 // The narrowest page on which nothing gives way and no phrase is pulled apart.

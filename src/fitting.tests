@@ -107,3 +107,15 @@ test "held steps stay visible, and released ones still keep their order" {
   expect fitted(text, 8, release: "steps-1") == "  cccccc\n bbbbbb\naaaaaa\n"
   expect fitted(text, 7, release: "steps-1") == "needs 8"
 }
+
+test "even steps stay even, though that leaves a column unused" {
+  expect fitted("aaaaaaa\n     bbbbbbb\n          ccccccc\n", 14)
+    == "aaaaaaa\n   bbbbbbb\n      ccccccc\n"
+  expect fitted("          ccccccc\n     bbbbbbb\naaaaaaa\n", 14)
+    == "      ccccccc\n   bbbbbbb\naaaaaaa\n"
+}
+
+test "dropped lines that give way share the room" {
+  expect fitted("aaaaa\n      bbbbb\n            ccccc\n", 13)
+    == "aaaaa\n    bbbbb\n        ccccc\nsteps-1"
+}

@@ -2,7 +2,7 @@
 // margin is a spring that starts closed. They all open together, in proportion to the size that
 // they had, and each stops when it has that size again or runs out of room.
 import ./board { Board, LinkId }
-import ./links { Link }
+import ./links { Link, locked }
 import ./poem { Poem }
 import ./promises { fence_for }
 
@@ -12,17 +12,37 @@ const stage_count = 128
 // `size` and `full_size` are in blank columns.
 type Spring { link: LinkId, size: Int, full_size: Int, is_stuck: Bool = false }
 
-pub fn spread(poem: Poem, edit board: Board) {
+// Each of `even_stairs` has the first words of lines that were evenly stepped.
+pub fn spread(poem: Poem, even_stairs: [List<Size>], edit board: Board) {
   var gaps = gap_springs(poem, edit board)
 
   // A gap of two columns still reads as a pause, so every gap gets that before any gets more.
   for edit gap in gaps { gap.open_to(2, edit board) }
+
+  poem_width = poem.width()
+  for stair in even_stairs { keep_even(poem, stair, poem_width, edit board) }
 
   var springs = indent_springs(poem, edit board) + gaps + right_margin_springs(poem, edit board)
   for stage in 1..=stage_count {
     for edit spring in springs {
       spring.open_to((spring.full_size * stage + stage_count / 2) / stage_count, edit board)
     }
+  }
+}
+
+// Gives a stair equal steps, if any size of step has room. The best is the one that shrinks with
+// the page, then any that's smaller, and then any that's larger.
+fn keep_even(poem: Poem, stair: [Size], poem_width: Int, edit board: Board) {
+  step = poem.words[stair[1]].column - poem.words[stair[0]].column
+  best = (step.abs() * min(board.width, poem_width) + poem_width / 2) / poem_width
+  sizes = List.filled_by(step.abs(), index => index + 1)
+  for size in sizes.sorted_by(size => (size > best, (size - best).abs())) {
+    var links = List<Link>()
+    for at in 1..stair.size {
+      links.append(locked(stair[at - 1], stair[at], size * step.sign()))
+    }
+
+    if board.try_hold(links) { return }
   }
 }
 

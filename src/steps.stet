@@ -32,6 +32,17 @@ pub fn find(poem: Poem) -> List<Relationship> {
   found
 }
 
+// The parts of a flight in which two or more steps in a row are the same size. Each is given, like
+// the flight, by the first words of its lines.
+pub fn even_stairs(poem: Poem, flight: Relationship) -> List<List<Size>> {
+  words = flight.words
+  List
+    .filled_by(words.size - 1, at => (words[at], words[at + 1]))
+    .chunks_by(((above, below)) => poem.words[below].column - poem.words[above].column)
+    .filter(equal_steps => equal_steps.size >= 2)
+    .map(equal_steps => [equal_steps[0].0] + equal_steps.map(step => step.1))
+}
+
 fn is_step(poem: Poem, above: Row, below: Row, direction: Int) -> Bool {
   below.line - above.line <= most_lines_apart and step_size(poem, above, below).sign() == direction
 }
