@@ -15,17 +15,23 @@ pub fn margins(poem: Poem) -> List<Relationship> {
     .map(words => Relationship.rigid(:margin, poem, words))
 }
 
-// Words that begin in the same column.
-pub fn aligned_starts(poem: Poem) -> List<Relationship> {
+// Words that begin in the same column. `on_even_stairs` has the words that begin evenly stepped
+// lines, whose place the stair explains, whatever stands above them.
+pub fn aligned_starts(poem: Poem, on_even_stairs: Set<Size>) -> List<Relationship> {
   phrases = phrase_columns(poem)
   var found = List<Relationship>()
   for stack in grouped(poem.indexes(), word => poem.words[word].column) {
+    // A word inside a phrase only counts if a phrase hangs directly under it, or it's repeated.
     var placed = List<Size>()
     for at, word in stack {
-      is_placed = poem.starts_phrase(word)
-        or (at > 0 and is_set_against(poem, phrases, word, stack[at - 1]))
-        or (at + 1 < stack.size and is_set_against(poem, phrases, word, stack[at + 1]))
-      if is_placed { placed.push(word) }
+      below = stack.get(at + 1)
+      is_hung_from = below is some(next)
+        and are_touching(poem, word, next)
+        and poem.starts_phrase(next)
+        and not on_even_stairs.has(next)
+      is_repeated = (below is some(next) and is_repeat(poem, phrases, word, next))
+        or (at > 0 and is_repeat(poem, phrases, stack[at - 1], word))
+      if poem.starts_phrase(word) or is_hung_from or is_repeated { placed.push(word) }
     }
 
     for words in runs(placed, (above, below) => are_connected(poem, above, below)) {
@@ -37,12 +43,15 @@ pub fn aligned_starts(poem: Poem) -> List<Relationship> {
   found
 }
 
-// A word inside a phrase counts only if it's directly over or under the start of a phrase, or a
-// repeat of itself. A repeat doesn't count if it just follows from where the two phrases begin.
-fn is_set_against(poem: Poem, phrases: [Int], word: Size, other: Size) -> Bool {
-  is_repeat = is_same_word(poem, word, other) and phrases[word] != phrases[other]
-  (poem.words[word].line - poem.words[other].line).abs() == 1
-    and (poem.starts_phrase(other) or is_repeat)
+// A repeat doesn't count if it just follows from where the two phrases begin.
+fn is_repeat(poem: Poem, phrases: [Int], above: Size, below: Size) -> Bool {
+  are_touching(poem, above, below)
+    and is_same_word(poem, above, below)
+    and phrases[above] != phrases[below]
+}
+
+fn are_touching(poem: Poem, above: Size, below: Size) -> Bool {
+  poem.words[below].line == poem.words[above].line + 1
 }
 
 fn are_connected(poem: Poem, above: Size, below: Size) -> Bool {

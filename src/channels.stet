@@ -9,9 +9,14 @@ import ./relationship { Relationship }
 const least_gaps = 3
 
 // Each straight stretch of a channel takes a new mark as its guide, which adds to `mark_count`.
-pub fn find(poem: Poem, edit mark_count: Size) -> List<Relationship> {
+// The gaps before a voice are its gutter, and no part of a channel.
+pub fn find(poem: Poem, voices: [Relationship], edit mark_count: Size) -> List<Relationship> {
   rows = poem.rows()
   var is_taken = List.filled(poem.words.size, false), found = List<Relationship>()
+  for voice in voices {
+    for word in voice.words { is_taken[word] = true }
+  }
+
   for source in 0..poem.words.size {
     if not is_gap(poem, source) or is_taken[source] { continue }
 

@@ -119,3 +119,8 @@ test "dropped lines that give way share the room" {
   expect fitted("aaaaa\n      bbbbb\n            ccccc\n", 13)
     == "aaaaa\n    bbbbb\n        ccccc\nsteps-1"
 }
+
+test "a short line on an even stair doesn't fix the size of its step" {
+  expect fitted("aaaaa\n     bbbbbbb\n          ccccccc\n", 13)
+    == "aaaaa\n   bbbbbbb\n      ccccccc\n"
+}

@@ -13,8 +13,12 @@ pub data Reading { relationships: List<Relationship>, names: List<Text>, mark_co
 pub fn Reading.of(poem: Poem) -> Reading {
   var mark_count: Size = poem.words.size
   voices_found = voices.find(poem)
-  others = alignments.aligned_starts(poem) + steps.find(poem) + channels.find(poem, edit mark_count)
-  var relationships = alignments.margins(poem) + voices_found + apart_from(voices_found, others)
+  flights = steps.find(poem)
+  on_even_stairs = Set.of(flights.flat_map(flight => steps.even_stairs(poem, flight).join([])))
+  var relationships = alignments.margins(poem)
+    + voices_found
+    + apart_from(voices_found, alignments.aligned_starts(poem, on_even_stairs) + flights)
+    + channels.find(poem, voices_found, edit mark_count)
   relationships.sort_by(found => (Int(found.kind), found.words[0]))
   Reading { relationships, names: names_of(relationships), mark_count }
 }

@@ -17,8 +17,7 @@ test "words after a gap are aligned if they're near each other, or the same" {
   expect found(:align, ["a    Hush", "", "", "", "", "c    hush"]) == "Hush hush"
 }
 
-test "a word inside a phrase is aligned with a phrase just over or under it" {
-  expect found(:align, ["ab  c", "the rain", "", "de  f"]) == "c rain f"
+test "a word inside a phrase is aligned with a phrase that hangs under it" {
   expect found(:align, ["I remember rain", "           wind", "           snow"])
     == "rain wind snow"
 }
@@ -31,6 +30,7 @@ test "a repeated word is aligned, unless its phrases already are" {
 test "words that line up by chance inside phrases aren't aligned" {
   expect found(:align, ["the rain fell", "and then rose"]) == ""
   expect found(:align, ["ab  c", "", "the rain", "", "de  f"]) == "c f"
+  expect found(:align, ["ab  c", "the rain", "", "de  f"]) == "c f"
 }
 
 test "phrases with a margin and a gutter are a voice, and aren't listed again as aligned" {
@@ -74,4 +74,14 @@ test "three lines that move one way are steps" {
 test "a line that drops from the end of another is a step, unless it's a voice's turn" {
   expect found(:steps, ["a a", "    b", "c"]) == "a b"
   expect found(:steps, ["a", "    x", "b", "    y", "c", "    z"]) == ""
+}
+
+test "a line on an even stair doesn't hang from the word that happens to be above it" {
+  expect found(:align, ["the rain", "    falling", "        on"]) == ""
+  expect found(:align, ["the rain", "    falling", "          on"]) == "rain falling"
+}
+
+test "a channel under two voices is a relationship of its own" {
+  expect found(:channel, ["a    x", "b    y", "c    z", "", "d     u", "e      v", "f   w"])
+    == "u v w"
 }

@@ -20,11 +20,7 @@ pub fn find(poem: Poem) -> List<Relationship> {
       if flight.size < least_lines and not is_dropped_line { continue }
 
       rightward = if direction == 1 { copy flight } else { flight.reversed() }
-      var links = List<Link>()
-      for at in 1..rightward.size {
-        links.append(step_links(poem, rightward[at - 1], rightward[at]))
-      }
-
+      links = flight_links(poem, rightward)
       found.push(Relationship { kind: :steps, words: flight.map(row => row.first), links })
     }
   }
@@ -57,17 +53,31 @@ fn clearance(poem: Poem, left: Row, right: Row) -> Int {
   poem.words[right.first].column - poem.words[left.last].end()
 }
 
-// A line that picked up just where its neighbor left off still does, one that began clear of it
-// still does, and any other step stays large enough to see.
-fn step_links(poem: Poem, left: Row, right: Row) -> List<Link> {
-  last_width = poem.words[left.last].width
-  match clearance(poem, left, right) {
-    0 => locked(left.last, right.first, last_width)
-    1 => locked(left.last, right.first, last_width + 1)
-    blanks if blanks > 1 => [Link { from: left.last, to: right.first, distance: last_width + 1 }]
-    else => {
+// `rightward` has the flight's rows from left to right.
+fn flight_links(poem: Poem, rightward: [Row]) -> List<Link> {
+  pairs = List.filled_by(rightward.size - 1, at => (rightward[at], rightward[at + 1]))
+
+  // If the steps are all one size and some lines overlap, the others are only clear by chance.
+  is_even = Set.of(pairs.map(((left, right)) => step_size(poem, left, right))).size == 1
+  ignores_ends = is_even and pairs.any(((left, right)) => clearance(poem, left, right) < 0)
+
+  var links = List<Link>()
+  for (left, right) in pairs {
+    if ignores_ends or clearance(poem, left, right) < 0 {
       distance = min(step_size(poem, left, right), visible_width)
-      [Link { from: left.first, to: right.first, distance }]
+      links.push(Link { from: left.first, to: right.first, distance })
+    } else {
+      links.append(drop_links(poem, left, right))
     }
   }
+
+  links
+}
+
+// A line that picked up just where its neighbor left off still does, and one that began further
+// on still begins clear of it.
+fn drop_links(poem: Poem, left: Row, right: Row) -> List<Link> {
+  (last_width, blanks) = (poem.words[left.last].width, clearance(poem, left, right))
+  if blanks <= 1 { return locked(left.last, right.first, last_width + blanks) }
+  [Link { from: left.last, to: right.first, distance: last_width + 1 }]
 }
