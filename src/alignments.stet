@@ -1,11 +1,14 @@
 // Finds words that line up. In any text some do by chance, so these look for signs of intent.
 import unicode
 import ./lists { grouped, runs }
-import ./poem { Poem }
+import ./poem { Poem, Row }
 import ./relationship { Relationship }
 
 // The eye doesn't connect different words that are more lines apart than this.
 pub const reach = 4
+
+// Two lines often share an end or a middle by chance.
+const least_lines = 3
 
 // Lines that begin in the same column, anywhere in the poem.
 pub fn margins(poem: Poem) -> List<Relationship> {
@@ -43,6 +46,57 @@ pub fn aligned_starts(poem: Poem, on_even_stairs: Set<Size>) -> List<Relationshi
   found
 }
 
+// Phrases that begin in different columns and end in the same one, as when they're set flush right.
+pub fn aligned_ends(poem: Poem) -> List<Relationship> {
+  phrases = phrase_columns(poem)
+  last_words = poem.indexes().filter(word => poem.ends_line(word) or poem.starts_phrase(word + 1))
+  grouped(last_words, word => poem.words[word].end())
+    .flat_map(stack => runs(stack, (above, below) => are_near(poem, above, below)))
+    .filter(
+      words => words.size >= least_lines and words.any(word => phrases[word] != phrases[words[0]])
+    )
+    .map(words => Relationship.rigid(:ends, poem, words))
+}
+
+// Lines of one phrase each that begin in different columns, and have the same middle. Centering has
+// to round, so the middles may differ by half a column.
+pub fn centered_lines(poem: Poem) -> List<Relationship> {
+  phrases = phrase_columns(poem)
+  var found = List<Relationship>(), block = List<Row>()
+  for row in poem.rows() {
+    is_one_phrase = phrases[row.last] == phrases[row.first]
+    if not is_one_phrase or not continues_block(poem, block, row) {
+      if centered(poem, block) is some(relationship) { found.push(relationship) }
+      block.clear()
+    }
+
+    if is_one_phrase { block.push(row) }
+  }
+
+  if centered(poem, block) is some(relationship) { found.push(relationship) }
+  found
+}
+
+fn continues_block(poem: Poem, block: [Row], row: Row) -> Bool {
+  [top, ..] = block else return true
+  are_near(poem, block[block.size - 1].first, row.first)
+    and (twice_middle(poem, row) - twice_middle(poem, top)).abs() <= 1
+}
+
+fn twice_middle(poem: Poem, row: Row) -> Int {
+  poem.words[row.first].column + poem.words[row.last].end()
+}
+
+fn centered(poem: Poem, block: [Row]) -> Relationship? {
+  indents = Set.of(block.map(row => poem.words[row.first].column))
+  if block.size < least_lines or indents.size == 1 { return none }
+
+  // Each line moves whole, so that neither of its ends leaves the other behind.
+  words =
+    block.flat_map(row => List.filled_by(row.last - row.first + 1, at => Size(row.first + at)))
+  Relationship { ..Relationship.rigid(:center, poem, words), words: block.map(row => row.first) }
+}
+
 // A repeat doesn't count if it just follows from where the two phrases begin.
 fn is_repeat(poem: Poem, phrases: [Int], above: Size, below: Size) -> Bool {
   are_touching(poem, above, below)
@@ -55,7 +109,11 @@ fn are_touching(poem: Poem, above: Size, below: Size) -> Bool {
 }
 
 fn are_connected(poem: Poem, above: Size, below: Size) -> Bool {
-  poem.words[below].line - poem.words[above].line <= reach or is_same_word(poem, above, below)
+  are_near(poem, above, below) or is_same_word(poem, above, below)
+}
+
+fn are_near(poem: Poem, above: Size, below: Size) -> Bool {
+  poem.words[below].line - poem.words[above].line <= reach
 }
 
 fn is_same_word(poem: Poem, a: Size, b: Size) -> Bool {

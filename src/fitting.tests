@@ -124,3 +124,13 @@ test "a short line on an even stair doesn't fix the size of its step" {
   expect fitted("aaaaa\n     bbbbbbb\n          ccccccc\n", 13)
     == "aaaaa\n   bbbbbbb\n      ccccccc\n"
 }
+
+test "phrases that are flush right stay so" {
+  expect fitted("a             xx\nbbb        y yyy\n               z\n", 10, release: "steps-1")
+    == "a       xx\nbbb  y yyy\n         z\n"
+}
+
+test "centered lines stay centered" {
+  text = "          aaaa aaaa\n              b\n            ccccc\n"
+  expect fitted(text, 9) == "aaaa aaaa\n    b\n  ccccc\n"
+}

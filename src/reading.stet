@@ -18,6 +18,8 @@ pub fn Reading.of(poem: Poem) -> Reading {
   var relationships = alignments.margins(poem)
     + voices_found
     + apart_from(voices_found, alignments.aligned_starts(poem, on_even_stairs) + flights)
+    + alignments.aligned_ends(poem)
+    + alignments.centered_lines(poem)
     + channels.find(poem, voices_found, edit mark_count)
   relationships.sort_by(found => (Int(found.kind), found.words[0]))
   Reading { relationships, names: names_of(relationships), mark_count }

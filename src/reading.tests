@@ -85,3 +85,15 @@ test "a channel under two voices is a relationship of its own" {
   expect found(:channel, ["a    x", "b    y", "c    z", "", "d     u", "e      v", "f   w"])
     == "u v w"
 }
+
+test "three phrases that are flush right have aligned ends" {
+  expect found(:ends, ["a      xx", "b   y yyy", "        z"]) == "xx yyy z"
+  expect found(:ends, ["a      xx", "b   y yyy"]) == ""
+  expect found(:ends, ["one", "two", "six"]) == ""
+}
+
+test "three lines with the same middle are centered" {
+  expect found(:center, ["aaaaa aa", "  bbb", "   cc", "d"]) == "aaaaa bbb cc"
+  expect found(:center, ["aaaaa aa", "  b  b", "   cc"]) == ""
+  expect found(:center, ["one", "two", "four"]) == ""
+}

@@ -3,7 +3,7 @@ import ./links { Link, holds, locked }
 import ./poem { Poem }
 
 // When there isn't room for everything, the kinds nearer the top are held first.
-pub type Kind = margin | voices | align | steps | channel
+pub type Kind = margin | voices | align | ends | center | steps | channel
 
 // `words` are those that take part, in reading order. The relationship holds when `links` all do.
 pub data Relationship { kind: Kind, words: List<Size>, links: List<Link> }

@@ -104,6 +104,8 @@ fn describe(poem: Poem, relationship: Relationship) -> Text {
     :margin => "these lines begin in column {column}"
     :voices => "a parallel voice runs down column {column}: {words}"
     :align => "{words} begin in column {column}"
+    :ends => "{words} end in column {first.end()}"
+    :center => "these lines are centered on each other"
     :steps => {
       is_rightward = poem.words[relationship.words[1]].column > first.column
       "{words} step to the {if is_rightward { "right" } else { "left" }}"
