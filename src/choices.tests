@@ -22,3 +22,10 @@ test "a name that isn't in the poem is refused, so that a slip can't lose a pin"
 test "a name can't be both pinned and released" {
   expect chosen(["align"], ["align"]) fails :both("align")
 }
+
+test "the poet's own alignment is pinned, unless it's released by name" {
+  reading = Reading.of(Poem.read("a\nb\n"), [[0, 1]])
+  expect reading.names == ["own-1", "margin-1"]
+  expect stances(reading, [], ["all"]) == [:pinned, :released]
+  expect stances(reading, [], ["own-1"]) == [:released, :held]
+}

@@ -3,6 +3,7 @@ import cli
 import io
 import ./choices
 import ./fitting { Request }
+import ./own_alignment
 import ./poem { Poem }
 import ./reading { Reading }
 import ./report
@@ -17,6 +18,7 @@ data FitOptions {
   // never let these give way: a name such as align-2, a kind such as align, or all
   pin: List<Text>,
   release: List<Text>,  // don't hold these
+  align: List<Text>,    // pin the words in one column of some lines, as in 3,5-8:12
 }
 
 type Width = Int where it >= 1, "has to be at least 1"
@@ -55,13 +57,26 @@ fn tell(message: Str) { io.print_error("poemfit: {message}") }
 
 fn read(poem: Poem) { print(report.overview(poem, Reading.of(poem))) }
 
-fn fit(take poem: Poem, options: FitOptions) {
-  reading = Reading.of(poem)
+fn request_for(take poem: Poem, options: FitOptions) -> Request {
+  var own = List<List<Size>>()
+  for written in options.align {
+    words = own_alignment.words(poem, written) catch e {
+      fail Stop { exit_code: bad_request, message: report.bad_alignment(written, e) }
+    }
+
+    own.push(words)
+  }
+
+  reading = Reading.of(poem, own)
   stances = choices.stances(reading, options.pin, options.release) catch e {
     fail Stop { exit_code: bad_request, message: report.bad_choice(e) }
   }
 
-  request = Request { poem, reading, stances }
+  Request { poem, reading, stances }
+}
+
+fn fit(take poem: Poem, options: FitOptions) {
+  request = request_for(poem, options)
   match fitting.fit(request, options.width) {
     :fitted(columns, gave_way) => {
       print(request.poem.write(columns))

@@ -115,3 +115,13 @@ test "a refusal names the pins that make the poem too wide" with scenarios {
       == CommandResult { exit_code: 1, stderr }
   })
 }
+
+test "the poet can pin an alignment that wasn't found" with scenarios {
+  mesostic = "so   warM air\n        Old\n    the Night\n"
+  with_tool(() => {
+    expect run_command("fit -w 11 --release all --align 1-3:9", input: mesostic)
+      == CommandResult { stdout: "so warM air\n      Old\n  the Night\n" }
+    expect run_command("fit -w 11 --align 1-3:4", input: mesostic)
+      == bad_request_result("--align 1-3:4: line 1 has no word in that column")
+  })
+}

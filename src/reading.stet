@@ -10,7 +10,8 @@ import ./voices
 // such as align-2. Their links join `mark_count` marks, of which the first are the poem's words.
 pub data Reading { relationships: List<Relationship>, names: List<Text>, mark_count: Size }
 
-pub fn Reading.of(poem: Poem) -> Reading {
+// Each item of `own` has the words of an alignment that the poet has pointed out.
+pub fn Reading.of(poem: Poem, own: [List<Size>] = []) -> Reading {
   var mark_count: Size = poem.words.size
   voices_found = voices.find(poem)
   flights = steps.find(poem)
@@ -21,6 +22,7 @@ pub fn Reading.of(poem: Poem) -> Reading {
     + alignments.aligned_ends(poem)
     + alignments.centered_lines(poem)
     + channels.find(poem, voices_found, edit mark_count)
+  relationships.append(own.map(words => Relationship.rigid(:own, poem, words)))
   relationships.sort_by(found => (Int(found.kind), found.words[0]))
   Reading { relationships, names: names_of(relationships), mark_count }
 }

@@ -2,8 +2,9 @@
 import ./links { Link, holds, locked }
 import ./poem { Poem }
 
-// When there isn't room for everything, the kinds nearer the top are held first.
-pub type Kind = margin | voices | align | ends | center | steps | channel
+// When there isn't room for everything, the kinds nearer the top are held first. `own` is an
+// alignment that the poet has pointed out.
+pub type Kind = own | margin | voices | align | ends | center | steps | channel
 
 // `words` are those that take part, in reading order. The relationship holds when `links` all do.
 pub data Relationship { kind: Kind, words: List<Size>, links: List<Link> }

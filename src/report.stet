@@ -4,6 +4,7 @@ import ./blame { Blame, LongLine }
 import ./choices { BadChoice }
 import ./fitting { Request }
 import ./lists { runs }
+import ./own_alignment { BadAlignment }
 import ./poem { Poem, Unreadable }
 import ./reading { Reading }
 import ./relationship { Relationship }
@@ -21,6 +22,17 @@ pub fn bad_choice(problem: BadChoice) -> Text {
     :unknown(name) => "the poem has no relationship named \"{name}\". `poemfit read` lists them"
     :both(name) => "\"{name}\" can't be both pinned and released"
   }
+}
+
+pub fn bad_alignment(written: Str, problem: BadAlignment) -> Text {
+  reason = match problem {
+    :malformed => "write it as LINES:COLUMN, as in 3,5-8:12"
+    :no_such_line(line) => "the poem has no line {line}"
+    :no_word(line) => "line {line} has no word in that column"
+    :too_few_words => "it takes at least two lines with words"
+  }
+
+  "--align {written}: {reason}"
 }
 
 // The poem under a ruler, and then its relationships.
@@ -101,6 +113,7 @@ fn describe(poem: Poem, relationship: Relationship) -> Text {
   column = first.column + 1
   words = short_list(relationship.words.map(word => "\"{poem.words[word].text}\""))
   match relationship.kind {
+    :own => "{words} were aligned by hand"
     :margin => "these lines begin in column {column}"
     :voices => "a parallel voice runs down column {column}: {words}"
     :align => "{words} begin in column {column}"
