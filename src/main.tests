@@ -125,3 +125,30 @@ test "the poet can pin an alignment that wasn't found" with scenarios {
       == bad_request_result("--align 1-3:4: line 1 has no word in that column")
   })
 }
+
+const night_ward: [u8] = embed "../examples/night-ward.txt"
+
+test "the README's poem fits a card with its whole shape" with scenarios {
+  stdout = """
+    Night Ward
+
+    the trolley
+                comes softly
+                             down the hall
+
+    I am awake                I am asleep
+    counting the tiles        counting the boats
+    one lamp                  one moon
+                              and the tide
+    holds on                  lets go
+
+    breathe in              and wait
+    breathe out slowly          and wait
+    again               and here is morning
+                                    morning
+
+    """
+  with_tool(() => {
+    expect run_command("fit --width 44", input: night_ward) == CommandResult { stdout }
+  })
+}

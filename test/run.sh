@@ -1,5 +1,5 @@
 #!/bin/sh
-# Tests the output and exit codes of the built program, $PROGRAM. It runs in an empty folder.
+# Tests the built program, $PROGRAM, on a poem of 10,000 lines. It runs in an empty folder.
 set -eu
 
 # Runs a command, saves what it prints in the files out and err, and checks its exit code.
@@ -18,12 +18,44 @@ expect_text() {
   grep -qF -- "$2" "$1" || { echo "expected '$2' in $1, but got: $(cat "$1")"; exit 1; }
 }
 
-printf 'a\nb\n' > in
-printf 'a\nb\n' > expected
-expect_exit 0 "$PROGRAM" fit --width 10 in
-diff expected out
+# Checks that out has the poem's words on their own lines, and is no wider than $1.
+expect_fitted() {
+  awk '{ $1 = $1; print }' poem > expected_words
+  awk '{ $1 = $1; print }' out | cmp expected_words -
+  awk -v width="$1" 'length > width { print "line " NR " is too wide"; exit 1 }' out
+}
 
-expect_exit 2 "$PROGRAM" fit --width 10 missing
+awk 'BEGIN {
+  for (stanza = 0; stanza < 1250; stanza++) {
+    print "the trolley"
+    print "            comes softly"
+    print "                         down the hall"
+    print ""
+    print "I am awake                          I am asleep"
+    print "counting                            counting"
+    print "one lamp                            one moon"
+    print ""
+  }
+}' > poem
+
+expect_exit 0 "$PROGRAM" read poem
+expect_text out steps-1250
+
+expect_exit 0 "$PROGRAM" fit --width 47 poem
+cmp poem out
+
+expect_exit 1 "$PROGRAM" fit --width 30 --pin all poem
+expect_text err 'The narrowest width that works is 38.'
+[ ! -s out ]
+
+expect_exit 0 "$PROGRAM" fit --width 38 --pin all poem
+expect_fitted 38
+
+expect_exit 0 "$PROGRAM" fit --width 30 < poem
+expect_text err 'gave way'
+expect_fitted 30
+
+expect_exit 2 "$PROGRAM" fit --width 30 missing
 expect_text err 'no such file or folder'
 
 expect_exit 0 "$PROGRAM" --help
