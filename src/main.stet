@@ -14,9 +14,8 @@ type Command =
   | fit(file: cli.File?, FitOptions)  // print the poem, fitted to a width
 
 data FitOptions {
-  width: Width,  // how many columns the page has
-  // never let these give way: a name such as align-2, a kind such as align, or all
-  pin: List<Text>,
+  width: Width,         // how many columns the page has
+  pin: List<Text>,      // never let these give way: a name (align-2), a kind (align) or all
   release: List<Text>,  // don't hold these
   align: List<Text>,    // pin the words in one column of some lines, as in 3,5-8:12
 }
@@ -26,7 +25,10 @@ type Width = Int where it >= 1, "has to be at least 1"
 Command is cli.Cli
 
 FitOptions is cli.Cli {
-  width as "-w --width COLUMNS", pin as "-p --pin NAMES", release as "-r --release NAMES"
+  width as "-w --width COLUMNS",
+  pin as "-p --pin NAMES",
+  release as "-r --release NAMES",
+  align as "-a --align LINES:COLUMN"
 }
 
 const too_wide: u8 = 1

@@ -121,7 +121,7 @@ test "the poet can pin an alignment that wasn't found" with scenarios {
   with_tool(() => {
     expect run_command("fit -w 11 --release all --align 1-3:9", input: mesostic)
       == CommandResult { stdout: "so warM air\n      Old\n  the Night\n" }
-    expect run_command("fit -w 11 --align 1-3:4", input: mesostic)
+    expect run_command("fit -w 11 -a 1-3:4", input: mesostic)
       == bad_request_result("--align 1-3:4: line 1 has no word in that column")
   })
 }
