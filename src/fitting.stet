@@ -66,6 +66,15 @@ pub fn fit(request: Request, width: Int) -> Outcome {
     }
   }
 
+  // Nothing is named that wasn't lost.
+  claim if result is :fitted(columns, gave_way) {
+    every index in gave_way {
+      index < request.stances.size
+        and request.stances[index] == :held
+        and any link in request.reading.relationships[index].links { not holds(link, columns) }
+    }
+  }
+
   // A poem is refused only if no layout fits, and none fits a page narrower than the one it's
   // given.
   claim if result is :too_wide(least) {
