@@ -16,3 +16,37 @@
    works, and no narrower one does.
 6. Unless I release it, no relationship is lost without my being told.
 7. A poem that already fits keeps its spacing.
+
+## Other rules
+### Reading the text
+- Widths are a terminal's columns, so a Chinese character takes two and a combining accent none.
+- A tab goes to the next multiple of 8. Any other white space, even a no-break space, separates
+  words. All of it is written as plain spaces.
+- Blank lines are kept. Spaces at the end of a line are dropped, and every line ends with LF.
+- Text that isn't UTF-8, or has a control character or a Unicode line separator, is refused.
+
+### Finding relationships
+- A phrase is a run of words with single spaces between them. A wider space is a gap.
+- A margin takes two lines, anywhere in the poem.
+- An alignment takes two words, at most four lines apart unless they're the same word. A word inside
+  a phrase only counts if it's repeated directly over or under itself, or if a phrase hangs directly
+  under it that doesn't begin a line of an even stair.
+- Voices, ends, centers and channels take three lines, each at most four lines from the next.
+- A voice needs two lines with text to its left. Voices that never share a line have to take turns
+  between just two margins.
+- A voice's margin, its gutter and the step into it aren't listed again as other relationships.
+- Steps take three lines, or two if the second begins past the end of the first. They carry on over
+  one blank line. If they're all one size and some lines overlap, no line counts as dropped.
+- Names are numbered from the top of the poem within each kind, so an edit can change them. An
+  unknown name is refused, and so is one that's both pinned and released.
+- An `--align` is named own-1, own-2 and so on, and `--release all` leaves it pinned.
+
+### Fitting
+- A phrase is only pulled apart if a pin leaves no other way to fit. That isn't reported.
+- A gap may grow, if that's what holds a relationship.
+- Within a kind, the relationship that begins higher in the poem gets room first.
+- When a relationship gives way, as much of it as fits is kept, unless it's steps.
+- Even steps stay even if there's still room once the relationships are held. Pinning them doesn't
+  promise that, and uneven steps aren't reported.
+- Each gap keeps two columns where there's room. The rest of the space is shared in proportion among
+  indents, gaps and right margins. A poem is never stretched to fill a wider page.
