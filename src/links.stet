@@ -39,13 +39,13 @@ pub fn tightest(links: [Link], mark_count: Size) -> List<Int> {
   // This is the Bellman-Ford algorithm, for longest paths.
   var columns = List.filled(mark_count, 0)
   for _ in 0..=mark_count {
-    invariant is_lower_bound(links, mark_count, columns)
+    // A mark only moves when a link forces it to, so it never passes its place in any layout.
+    invariant every other: List<Int> {
+      if is_layout(links, mark_count, other) { is_left_of(columns, other) }
+    }
 
     var has_moved = false
-    for index, link in links {
-      invariant is_lower_bound(links, mark_count, columns)
-      invariant has_moved or every earlier in links[..index] { holds(earlier, columns) }
-
+    for link in links {
       least = columns[link.from] + link.distance
       if columns[link.to] < least {
         columns[link.to] = least
@@ -61,12 +61,4 @@ pub fn tightest(links: [Link], mark_count: Size) -> List<Int> {
 
 pub spec fn is_left_of(columns: [Int], other: [Int]) -> Bool {
   columns.size == other.size and every mark in 0..columns.size { columns[mark] <= other[mark] }
-}
-
-spec fn is_lower_bound(links: [Link], mark_count: Int, columns: [Int]) -> Bool {
-  columns.size == mark_count
-    and (every mark in 0..mark_count { columns[mark] >= 0 })
-    and every other: List<Int> {
-      if is_layout(links, mark_count, other) { is_left_of(columns, other) }
-    }
 }

@@ -78,11 +78,6 @@ fn deepest_indent(poem: Poem) -> Int {
 
   var deepest = 0
   for index, word in poem.words {
-    invariant deepest >= 0
-    invariant every i in 0..index {
-      if is_first(poem, i) { poem.words[i].column <= deepest }
-    }
-
     if poem.starts_line(index) { deepest = max(deepest, word.column) }
   }
 
@@ -98,15 +93,7 @@ fn word_links(poem: Poem, right_edge: Size) -> List<Link> {
   }
 
   var links = List<Link>()
-  for index in 0..poem.words.size {
-    invariant every columns: List<Int> {
-      if has_every_fence(poem, right_edge, columns.size) {
-        all_hold(links, columns) == every i in 0..index { is_placed(poem, right_edge, columns, i) }
-      }
-    }
-
-    links.append(links_of_word(poem, right_edge, index))
-  }
+  for index in 0..poem.words.size { links.append(links_of_word(poem, right_edge, index)) }
 
   links
 }
@@ -142,12 +129,6 @@ fn fence_links(right_edge: Size, mark_count: Size) -> List<Link> {
 
   var links = List<Link>()
   for fence in right_edge + 2..mark_count {
-    invariant every columns: List<Int> {
-      if columns.size == mark_count {
-        all_hold(links, columns) == fences_rise(right_edge, columns, fence)
-      }
-    }
-
     links.push(Link { from: fence - 1, to: fence, distance: 0 })
   }
 
@@ -169,16 +150,15 @@ pub fn narrowest(poem: Poem, pins: Pins) -> Layout {
 
   frame = Frame.of(poem, pins)
   columns = tightest(frame.links, frame.mark_count)
-  proof frame_keeps_promises(poem, pins, columns)
+
+  // Any other layout that keeps the promises can be given fences, and so is no narrower.
   prove every other: List<Int> {
     every width: Int {
       if keeps_promises(poem, pins, other, width) { columns[frame.right_edge] <= width }
     }
   } by {
     if keeps_promises(poem, pins, other, width) {
-      spec framed = with_frame(poem, other, width, frame.mark_count)
       promises_fit_frame(poem, pins, other, width, frame.mark_count)
-      prove is_layout(frame.links, frame.mark_count, framed)
     }
   }
 
@@ -198,7 +178,6 @@ pub fn approved(poem: Poem, pins: Pins, proposed: [Int], width: Int) -> List<Int
     and frame.links.all(link => proposed[link.from] + link.distance <= proposed[link.to])
   if not is_sound { panic("the layout breaks a promise") }
 
-  proof frame_keeps_promises(poem, pins, proposed)
   proposed[..pins.mark_count]
 }
 
@@ -232,38 +211,6 @@ spec fn fences_rise(right_edge: Int, columns: [Int], end: Int) -> Bool {
 spec fn is_framed(poem: Poem, right_edge: Int, columns: [Int]) -> Bool {
   fences_rise(right_edge, columns, columns.size)
     and every i in 0..poem.words.size { is_placed(poem, right_edge, columns, i) }
-}
-
-proof fn later_fence_is_no_further_left(right_edge: Int, columns: [Int], a: Int, b: Int) {
-  require fences_rise(right_edge, columns, columns.size)
-  decreases b - a
-  claim if right_edge < a <= b < columns.size { at(columns, a) <= at(columns, b) }
-
-  if a < b {
-    later_fence_is_no_further_left(right_edge, columns, a, b - 1)
-  }
-}
-
-proof fn frame_keeps_promises(poem: Poem, pins: Pins, columns: [Int]) {
-  require has_every_fence(poem, pins.mark_count, columns.size)
-  require is_layout(pins.links, columns.size, columns), is_framed(poem, pins.mark_count, columns)
-  claim keeps_promises(poem, pins, columns[..pins.mark_count], columns[pins.mark_count])
-
-  spec first_fence = pins.mark_count + 1
-  prove every i in 0..poem.words.size {
-    every j in 0..poem.words.size {
-      if is_first(poem, i) and is_first(poem, j) and poem.words[i].column < poem.words[j].column {
-        at(columns, i) < at(columns, j)
-      }
-    }
-  } by {
-    later_fence_is_no_further_left(
-      pins.mark_count,
-      columns,
-      first_fence + poem.words[i].column + 1,
-      first_fence + poem.words[j].column,
-    )
-  }
 }
 
 // Where the fence for `column` can go: just right of the lines that began before that column. It

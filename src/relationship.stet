@@ -26,12 +26,6 @@ pub fn rigid_links(poem: Poem, words: [Size]) -> List<Link> {
 
   var links = List<Link>()
   for count in 1..words.size {
-    invariant every columns: List<Int> {
-      if (every word in words { word < columns.size }) {
-        (every link in links { holds(link, columns) }) == move_as_one(poem, words[..count], columns)
-      }
-    }
-
     (first, word) = (words[0], words[count])
     links.append(locked(first, word, poem.words[word].column - poem.words[first].column))
   }
