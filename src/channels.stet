@@ -70,21 +70,35 @@ fn overlapping_gaps(poem: Poem, row: Row, band: Band) -> List<Size> {
   gaps
 }
 
-// A channel may wind. Each stretch that's straight stays so, and shares a gap with the next one.
+// A channel may wind. Each stretch that's straight stays so, even where it overlaps another.
 fn channel_links(poem: Poem, rows: [Row], gaps: [Size], edit mark_count: Size) -> List<Link> {
-  var links = List<Link>(), first = 0
-  while first < gaps.size - 1 {
-    var band = band_of(poem, gaps[first]), last = first
-    while gaps.get(last + 1) is some(gap) and band.overlap(band_of(poem, gap)).size() > 0 {
-      band = band.overlap(band_of(poem, gap))
-      last += 1
-    }
-
-    stretch = rows_within(rows, poem.words[gaps[first]].line, poem.words[gaps[last]].line)
-    links.append(band.links(poem, stretch, mark_count))
+  var links = List<Link>(), next = 1
+  while next < gaps.size {
+    Stretch { first, last, band } = stretch_through(poem, gaps, next)
+    beside = rows_within(rows, poem.words[gaps[first]].line, poem.words[gaps[last]].line)
+    links.append(band.links(poem, beside, mark_count))
     mark_count += 1
-    first = last
+    next = last + 1
   }
 
   links
+}
+
+// A channel's gaps from `first` to `last`, including both, and the band that they all share.
+data Stretch { first: Size, last: Size, band: Band }
+
+// Goes as far up from the gap at `start` as the channel is straight, and then as far down.
+fn stretch_through(poem: Poem, gaps: [Size], start: Size) -> Stretch {
+  var first = start, last = start, band = band_of(poem, gaps[start])
+  while first > 0 and band.overlap(band_of(poem, gaps[first - 1])).size() > 0 {
+    first -= 1
+    band = band.overlap(band_of(poem, gaps[first]))
+  }
+
+  while last < gaps.size - 1 and band.overlap(band_of(poem, gaps[last + 1])).size() > 0 {
+    last += 1
+    band = band.overlap(band_of(poem, gaps[last]))
+  }
+
+  Stretch { first, last, band }
 }

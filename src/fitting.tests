@@ -94,6 +94,14 @@ test "a winding channel stays unbroken" {
   expect fitted(text, 12, pin: "channel-1") == "needs 13"
 }
 
+test "straight stretches that overlap each stay straight" {
+  // Lines 1-3 share columns 3-6, and lines 2-4 share column 7.
+  text = "aa    b\naa     bbbbb\naa     b\naaaaaa     bbb\n"
+  expect fitted(text, 12, pin: "channel-1", release: "align-1")
+    == "aa   b\naa     bbbbb\naa     b\naaaaaa   bbb\n"
+  expect fitted(text, 11, pin: "channel-1", release: "align-1") == "needs 12"
+}
+
 test "a dropped line still picks up where the one above leaves off" {
   text = "a         b\n            cc\n                    d\n"
   expect fitted(text, 8) == "a b\n    cc\n       d\n"

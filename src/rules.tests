@@ -27,6 +27,18 @@ fn random_poem(edit rng: random.Rng) -> Text {
   text
 }
 
+// Each line has two words, and the gap between them drifts from side to side.
+fn random_channel(edit rng: random.Rng) -> Text {
+  var text = ""
+  for _ in 0..3 + rng.below(4) {
+    if rng.below(4) == 0 { text.add("{" ".repeat(rng.below(12))}a\n") }
+    (left, right) = ("a".repeat(1 + rng.below(7)), "b".repeat(1 + rng.below(7)))
+    text.add("{left}{" ".repeat(2 + rng.below(5))}{right}\n")
+  }
+
+  text
+}
+
 fn random_request(text: Str, edit rng: random.Rng) -> Request {
   poem = Poem.read(text)
   reading = Reading.of(poem)
@@ -64,6 +76,9 @@ fn width_of(text: Str) -> Int { text.lines().map(line => line.size).max() else 0
 fn is_seen(relationship: Relationship, was: [Spot], now: [Spot]) -> Bool {
   words = relationship.words
   pairs = List.filled_by(words.size - 1, at => (words[at], words[at + 1]))
+  if relationship.kind == :steps and not still_drops(pairs, was, now) { return false }
+  if relationship.kind == :channel and not is_still_straight(words, was, now) { return false }
+
   pairs.all(((a, b)) => match relationship.kind {
     :own | :margin | :align | :center => now[b].start - now[a].start == was[b].start - was[a].start
     :ends => now[a].end == now[b].end
@@ -71,6 +86,44 @@ fn is_seen(relationship: Relationship, was: [Spot], now: [Spot]) -> Bool {
     :steps => (now[b].start - now[a].start).abs() >= min((was[b].start - was[a].start).abs(), 2)
     :channel => max(now[a - 1].end, now[b - 1].end) < min(now[a].start, now[b].start)
   })
+}
+
+// The blank columns from the end of one line to the start of the other, given their first words.
+fn drop_size(page: [Spot], a: Size, b: Size) -> Int {
+  (left, right) = if page[a].start < page[b].start { (a, b) } else { (b, a) }
+  line = page.filter(spot => spot.line == page[left].line)
+  page[right].start - line[line.size - 1].end
+}
+
+fn still_drops(pairs: [(Size, Size)], was: [Spot], now: [Spot]) -> Bool {
+  is_even = Set.of(pairs.map(((a, b)) => was[b].start - was[a].start)).size == 1
+  if is_even and pairs.any(((a, b)) => drop_size(was, a, b) < 0) { return true }
+
+  pairs.all(((a, b)) => match drop_size(was, a, b) {
+    0 | 1 => drop_size(now, a, b) == drop_size(was, a, b)
+    else => drop_size(was, a, b) < 0 or drop_size(now, a, b) > 0
+  })
+}
+
+// How many columns are white all the way down these gaps, and the lines between them.
+fn white_columns(page: [Spot], gaps: [Size]) -> Int {
+  (top, bottom) = (page[gaps[0]], page[gaps[gaps.size - 1]])
+  beside = page.filter(spot => top.line <= spot.line <= bottom.line)
+  List.filled_by(top.start, column => column).count(column => {
+    gaps.all(gap => page[gap - 1].end <= column < page[gap].start)
+      and not beside.any(spot => spot.start <= column < spot.end)
+  })
+}
+
+fn is_still_straight(gaps: [Size], was: [Spot], now: [Spot]) -> Bool {
+  for end in 2..=gaps.size {
+    for start in 0..end - 1 {
+      stretch = gaps[start..end]
+      if white_columns(was, stretch) > 0 and white_columns(now, stretch) == 0 { return false }
+    }
+  }
+
+  white_columns(now, gaps) >= min(white_columns(was, gaps), 2)
 }
 
 fn has_gutter(now: [Spot], top: Spot, bottom: Spot) -> Bool {
@@ -120,17 +173,29 @@ fn check_refused(request: Request, width: Int, narrowest: Int) {
   expect works(relieved, blame.relieved_width)
 }
 
+fn check_every_width(text: Str, request: Request) {
+  trace(text)
+  for width in 1..=width_of(text) + 1 {
+    match fitting.fit(request, width) {
+      :fitted(columns, gave_way) => check_fitted(text, request, width, columns, gave_way)
+      :too_wide(narrowest) => check_refused(request, width, narrowest)
+    }
+  }
+}
+
 test "the rules hold at every width, whatever is pinned or released" (seed: u32) {
   var rng = random.new(seed)
   for _ in 0..poems_per_run {
     text = random_poem(edit rng)
-    request = random_request(text, edit rng)
-    for width in 1..=width_of(text) + 1 {
-      match fitting.fit(request, width) {
-        :fitted(columns, gave_way) => check_fitted(text, request, width, columns, gave_way)
-        :too_wide(narrowest) => check_refused(request, width, narrowest)
-      }
-    }
+    check_every_width(text, random_request(text, edit rng))
+  }
+}
+
+test "the rules hold for channels that wind" (seed: u32) {
+  var rng = random.new(seed)
+  for _ in 0..poems_per_run {
+    text = random_channel(edit rng)
+    check_every_width(text, random_request(text, edit rng))
   }
 }
 
