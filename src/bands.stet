@@ -15,10 +15,11 @@ pub fn Band.overlap(self, other: Band) -> Band {
   Band { start: max(@start, other.start), end: min(@end, other.end) }
 }
 
-// The nearest words of a row that begin before the band, and that don't.
+// The nearest words of a row that begin before the band, and that don't. A word that takes no
+// columns is before a band that starts where it stands.
 pub fn Band.banks(self, poem: Poem, row: Row) -> (Size?, Size?) {
   words = poem.words[row.first..row.last + 1]
-  right = row.first + words.partition_point(word => word.column < @start)
+  right = row.first + words.partition_point(word => word.column < @start or word.end() <= @start)
   (if right > row.first { right - 1 } else { none }, if right <= row.last { right } else { none })
 }
 

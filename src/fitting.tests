@@ -102,6 +102,15 @@ test "straight stretches that overlap each stay straight" {
   expect fitted(text, 11, pin: "channel-1", release: "align-1") == "needs 12"
 }
 
+test "a word that takes no columns can stand on a channel's left bank" {
+  text = "a \u{200b}    x\nbb     y\nc    z\n"
+  expect fitted(text, 8) == text and fitted(text, 8, pin: "margin-1 channel-1") == text
+}
+
+test "a line may drop from one that takes no columns" {
+  expect fitted("\u{301}\n    a\n", 2, pin: "steps-1") == "\u{301}\n a\n"
+}
+
 test "a dropped line still picks up where the one above leaves off" {
   text = "a         b\n            cc\n                    d\n"
   expect fitted(text, 8) == "a b\n    cc\n       d\n"

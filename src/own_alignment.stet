@@ -1,15 +1,14 @@
 // An alignment that the poet points out, for when the reading misses one, such as the spine of a
 // mesostic. It's written LINES:COLUMN, as in 3,5-8:12, and counts from 1.
-import ./bands { Band, rows_within }
-import ./poem { Poem }
+import ./bands { rows_within }
+import ./poem { Poem, Row }
 
 pub type BadAlignment = malformed | no_such_line(Int) | no_word(line: Int) | too_few_words
 
 // Returns the word that covers the column on each of the lines, leaving out blank lines.
 pub fn words(poem: Poem, written: Str) -> List<Size> {
   (spans, some(digits)) = written.cut(':') else fail BadAlignment.malformed
-  column = position(digits)
-  (rows, band) = (poem.rows(), Band { start: column, end: column })
+  (column, rows) = (position(digits), poem.rows())
 
   var found = Set<Size>()
   for span in spans.split(',') {
@@ -19,15 +18,18 @@ pub fn words(poem: Poem, written: Str) -> List<Size> {
     if last > poem.line_count { fail BadAlignment.no_such_line(last) }
 
     for row in rows_within(rows, first - 1, last - 1) {
-      // Counted from 0, `column` is the one after the poet's, so the word begins before it.
-      (some(word), _) = band.banks(poem, row) else fail BadAlignment.no_word(row.line + 1)
-      if poem.words[word].end() < column { fail BadAlignment.no_word(row.line + 1) }
+      word = word_at(poem, row, column - 1) else fail BadAlignment.no_word(row.line + 1)
       _ = found.add(word)
     }
   }
 
   if found.size < 2 { fail BadAlignment.too_few_words }
   found.keys().sorted()
+}
+
+fn word_at(poem: Poem, row: Row, column: Int) -> Size? {
+  words = poem.words[row.first..row.last + 1]
+  row.first + try words.find_where(word => word.column <= column < word.end())
 }
 
 fn position(digits: Str) -> Int {

@@ -1,5 +1,5 @@
 // Tries the rules in NOTES.md on random poems, at every width. What's printed is measured here by
-// counting bytes, so that a slip in the program's own reading of columns can't hide one in a fit.
+// a table of its own, so that a slip in the program's reading of columns can't hide one in a fit.
 import random
 import ./blame { Blame }
 import ./fitting { Request, Stance }
@@ -27,6 +27,35 @@ fn random_poem(edit rng: random.Rng) -> Text {
   text
 }
 
+// Words that aren't ASCII, each with the columns that it takes.
+const unusual_words = Map.of_pairs([
+  (Text("雨"), 2),
+  ("夜の雨", 6),
+  ("e\u{301}", 1),
+  ("cafe\u{301}", 4),
+  ("\u{301}a", 1),
+  ("\u{1f469}\u{200d}\u{2695}\u{fe0f}", 2),  // a nurse, as one emoji
+  ("\u{200b}", 0),
+  ("\u{301}", 0),
+])
+
+const spaces: List<Text> = [" ", " ", "  ", "   ", "\t", "\u{a0}", "\u{2003}", "\u{3000}"]
+
+fn random_unusual_poem(edit rng: random.Rng) -> Text {
+  words = unusual_words.keys() + ["a", "long"]
+  var text = ""
+  for _ in 0..rng.below(7) {
+    for count in 0..rng.below(4) {
+      for _ in 0..rng.below(2) + min(count, 1) { text.add(spaces[rng.below(spaces.size)]) }
+      text.add(words[rng.below(words.size)])
+    }
+
+    text.add(["\n", "\r\n", "\t\n"][rng.below(3)])
+  }
+
+  text
+}
+
 // Each line has two words, and the gap between them drifts from side to side.
 fn random_channel(edit rng: random.Rng) -> Text {
   var text = ""
@@ -47,43 +76,66 @@ fn random_request(text: Str, edit rng: random.Rng) -> Request {
   Request { poem, reading, stances }
 }
 
-data Spot { line: Int, start: Int, end: Int, is_first: Bool }
+data Spot { word: Text, line: Int, start: Int, end: Int, is_first: Bool }
 
 fn spots(text: Str) -> List<Spot> {
   var found = List<Spot>()
   for line, content in text.lines() {
-    var start = 0
-    for piece in content.split(' ') {
-      is_first = content[..min(start, content.size)].is_blank()
-      if not piece.is_empty() {
-        found.push(Spot { line, start, end: start + piece.size, is_first })
+    var start = 0, word = "", is_first = true
+    for character in "{content} ".chars {
+      if character is not ' ' | '\t' | '\u{a0}' | '\u{2003}' | '\u{3000}' {
+        word.push_char(character)
+        continue
       }
 
-      start += piece.size + 1
+      if not word.is_empty() {
+        end = start + (unusual_words.get(word) else word.size)
+        found.push(Spot { word, line, start, end, is_first })
+        (start, word, is_first) = (end, "", false)
+      }
+
+      start = match character {
+        '\t' => (start + 1).round_up(8)
+        '\u{3000}' => start + 2
+        else => start + 1
+      }
     }
   }
 
   found
 }
 
-fn words_by_line(text: Str) -> List<Text> {
-  text.lines().map(line => line.words().list().join(" "))
+fn words_by_line(text: Str) -> List<List<Text>> {
+  var lines = text.lines().map(_ => List<Text>())
+  for spot in spots(text) { lines[spot.line].push(spot.word) }
+  lines
 }
 
-fn width_of(text: Str) -> Int { text.lines().map(line => line.size).max() else 0 }
+fn width_of(text: Str) -> Int { spots(text).map(spot => spot.end).max() else 0 }
+
+// The same poem, written with plain spaces, none at the end of a line, and LF.
+fn in_plain_spaces(text: Str) -> Text {
+  var lines = text.lines().map(_ => Text("")), end = 0
+  for spot in spots(text) {
+    lines[spot.line].add(" ".repeat(spot.start - if spot.is_first { 0 } else { end }) + spot.word)
+    end = spot.end
+  }
+
+  lines.map(line => "{line}\n").join("")
+}
 
 // Whether a relationship can still be seen in `now`, going by README.md's words for it.
 fn is_seen(relationship: Relationship, was: [Spot], now: [Spot]) -> Bool {
   words = relationship.words
   pairs = List.filled_by(words.size - 1, at => (words[at], words[at + 1]))
-  if relationship.kind == :steps and not still_drops(pairs, was, now) { return false }
+  if relationship.kind == :steps and not still_steps(pairs, was, now) { return false }
   if relationship.kind == :channel and not is_still_straight(words, was, now) { return false }
 
   pairs.all(((a, b)) => match relationship.kind {
     :own | :margin | :align | :center => now[b].start - now[a].start == was[b].start - was[a].start
     :ends => now[a].end == now[b].end
     :voices => now[a].start == now[b].start and has_gutter(now, now[a], now[b])
-    :steps => (now[b].start - now[a].start).abs() >= min((was[b].start - was[a].start).abs(), 2)
+    :steps => (now[b].start - now[a].start).sign() == (was[b].start - was[a].start).sign()
     :channel => max(now[a - 1].end, now[b - 1].end) < min(now[a].start, now[b].start)
   })
 }
@@ -95,13 +147,17 @@ fn drop_size(page: [Spot], a: Size, b: Size) -> Int {
   page[right].start - line[line.size - 1].end
 }
 
-fn still_drops(pairs: [(Size, Size)], was: [Spot], now: [Spot]) -> Bool {
+fn still_steps(pairs: [(Size, Size)], was: [Spot], now: [Spot]) -> Bool {
   is_even = Set.of(pairs.map(((a, b)) => was[b].start - was[a].start)).size == 1
-  if is_even and pairs.any(((a, b)) => drop_size(was, a, b) < 0) { return true }
-
-  pairs.all(((a, b)) => match drop_size(was, a, b) {
-    0 | 1 => drop_size(now, a, b) == drop_size(was, a, b)
-    else => drop_size(was, a, b) < 0 or drop_size(now, a, b) > 0
+  none_drop = is_even and pairs.any(((a, b)) => drop_size(was, a, b) < 0)
+  pairs.all(((a, b)) => {
+    if none_drop or drop_size(was, a, b) < 0 {
+      (now[b].start - now[a].start).abs() >= min((was[b].start - was[a].start).abs(), 2)
+    } else if drop_size(was, a, b) <= 1 {
+      drop_size(now, a, b) == drop_size(was, a, b)
+    } else {
+      drop_size(now, a, b) > 0
+    }
   })
 }
 
@@ -135,8 +191,12 @@ fn has_gutter(now: [Spot], top: Spot, bottom: Spot) -> Bool {
 fn check_fitted(text: Str, request: Request, width: Int, columns: [Int], gave_way: [Size]) {
   printed = request.poem.write(columns)
   expect words_by_line(printed) == words_by_line(text)
+  expect printed == in_plain_spaces(printed)
   expect width_of(printed) <= width
-  if width >= width_of(text) { expect printed == text and gave_way.is_empty() }
+  if width >= width_of(text) {
+    expect printed == in_plain_spaces(text) and gave_way.is_empty()
+  }
+
   if width >= fitting.width_for_everything(request) { expect gave_way.is_empty() }
 
   (was, now) = (spots(text), spots(printed))
@@ -199,13 +259,21 @@ test "the rules hold for channels that wind" (seed: u32) {
   }
 }
 
+test "the rules hold with tabs, wide characters and accents" (seed: u32) {
+  var rng = random.new(seed)
+  for _ in 0..poems_per_run {
+    text = random_unusual_poem(edit rng)
+    check_every_width(text, random_request(text, edit rng))
+  }
+}
+
 test "with no pins, a line needs its words, and a column for each margin to its left" (seed: u32) {
   var rng = random.new(seed)
   text = random_poem(edit rng)
   starts = spots(text).filter(spot => spot.is_first)
   needs = starts.map(spot => {
     margins = Set.of(starts.map(other => other.start).filter(start => start < spot.start))
-    margins.size + words_by_line(text)[spot.line].size
+    margins.size + words_by_line(text)[spot.line].join(" ").size
   })
 
   var request = random_request(text, edit rng)
