@@ -20,3 +20,10 @@ test "a place with no word is refused" {
 test "what isn't LINES:COLUMN is refused" {
   expect picked(each("", "1-2", ":7", "2-1:7", "0-2:7", "1-2:0", "1-:7", "a:b")) fails :malformed
 }
+
+test "both columns of a wide character are part of its word, and an accent takes none" {
+  poem = Poem.read("雨 a\ne\u{301}e b\n")
+  expect words(poem, each("1-2:1", "1-2:2")) == [0, 2]
+  expect words(poem, "1-2:3") fails :no_word(1)
+  expect words(poem, "1-2:4") == [1, 3]
+}

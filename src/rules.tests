@@ -2,7 +2,9 @@
 // a table of its own, so that a slip in the program's reading of columns can't hide one in a fit.
 import random
 import ./blame { Blame }
+import ./choices
 import ./fitting { Request, Stance }
+import ./own_alignment
 import ./poem { Poem }
 import ./reading { Reading }
 import ./relationship { Relationship }
@@ -265,6 +267,44 @@ test "the rules hold with tabs, wide characters and accents" (seed: u32) {
     text = random_unusual_poem(edit rng)
     check_every_width(text, random_request(text, edit rng))
   }
+}
+
+// Picks a column, and some of the lines on which a word covers it. Returns that as an --align, with
+// the words that it means, or none if that leaves too few.
+fn random_align(page: [Spot], edit rng: random.Rng) -> (Text, List<Size>)? {
+  seen = try rng.choice(page)
+  column = seen.start + rng.below(max(seen.end - seen.start, 1))
+  var words = List<Size>()
+  for word, spot in page {
+    if spot.start <= column < spot.end and rng.below(4) > 0 { words.push(word) }
+  }
+
+  if words.size < 2 { return none }
+  lines = words.reversed().map(word => "{page[word].line + 1}")
+  ("{lines.join(",")}:{column + 1}", words)
+}
+
+test "the poet's own alignments stay exact, whatever else is pinned or released" (seed: u32) {
+  var rng = random.new(seed)
+  text = if rng.below(2) == 0 { random_poem(edit rng) } else { random_unusual_poem(edit rng) }
+  poem = Poem.read(text)
+  var own = List<List<Size>>()
+  for _ in 0..4 {
+    (written, words) = random_align(spots(text), edit rng) else continue
+    expect own_alignment.words(poem, written) == words
+    own.push(words)
+  }
+
+  reading = Reading.of(poem, own)
+  (pin, release) = each(("all", "steps"), ("steps", "all"), ("voices", "margin"))
+  stances = choices.stances(reading, [pin], [release])
+  for words in own {
+    expect reading.relationships.find_where(found => found.words == words) is some(index)
+      and reading.relationships[index].kind == :own
+      and stances[index] == :pinned
+  }
+
+  check_every_width(text, Request { poem, reading, stances })
 }
 
 test "with no pins, a line needs its words, and a column for each margin to its left" (seed: u32) {
