@@ -95,4 +95,6 @@ that were read.
   out the space, leaving a poem that fits as it was, the options, the messages, and that the command
   doesn't crash.
 
-A poem of 10,000 lines takes under a second.
+Most poems of 10,000 lines take under half a second. Time grows with the square of the length where
+thousands of steps have to give way, or one line has thousands of gaps. A poem of 10,000 dropped
+lines with eight words each took about 4 seconds.

@@ -1,5 +1,5 @@
 #!/bin/sh
-# Tests the built program, $PROGRAM, on a poem of 10,000 lines. It runs in an empty folder.
+# Tests the built program, $PROGRAM, on very long poems. It runs in an empty folder.
 set -eu
 
 # Runs a command, saves what it prints in the files out and err, and checks its exit code.
@@ -54,6 +54,22 @@ expect_fitted 38
 expect_exit 0 "$PROGRAM" fit --width 30 < poem
 expect_text err 'gave way'
 expect_fitted 30
+
+# One voice runs down all 80,000 lines. This takes under a second, but took minutes when each gap
+# pushed the whole voice to find that there was no room.
+awk 'BEGIN {
+  for (stanza = 0; stanza < 16000; stanza++) {
+    print "Long was the night-watch        lamps on the landing"
+    print "soft came the sister            sure in her stepping"
+    print "water she brought me            warm were her fingers"
+    print "dawn at the window              drew back the darkness"
+    print ""
+  }
+}' > poem
+
+expect_exit 0 timeout 20 "$PROGRAM" fit --width 51 poem
+expect_fitted 51
+[ ! -s err ]
 
 expect_exit 2 "$PROGRAM" fit --width 30 missing
 expect_text err 'no such file or folder'
