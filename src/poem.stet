@@ -10,7 +10,19 @@ pub data Word { text: Text, line: Size, column: Size, width: Size }
 pub fn Word.end(self) -> Int { @column + @width }
 
 // The words are in reading order, and the rest of the program refers to each by its index here.
-pub data Poem { words: List<Word>, line_count: Size }
+pub type Poem { pub readonly words: List<Word>, pub readonly line_count: Size }
+  claim every word in @words { word.line < @line_count }
+  claim are_in_order(@words)
+
+spec fn are_in_order(words: [Word]) -> Bool {
+  every j in 0..words.size {
+    every i in 0..j { is_before(words[i], words[j]) }
+  }
+}
+
+spec fn is_before(word: Word, other: Word) -> Bool {
+  word.line < other.line or (word.line == other.line and word.column + word.width < other.column)
+}
 
 pub type Unreadable = not_utf8 | control_character(line: Int, code: Int)
 
@@ -18,15 +30,28 @@ pub fn Poem.read(bytes: [u8]) -> Poem {
   text = bytes.utf8() else fail Unreadable.not_utf8
   lines = text.lines()
   var words = List<Word>()
-  for number, line in lines { words.append(read_line(line, number)) }
+  for number, line in lines {
+    invariant are_in_order(words)
+    invariant every word in words { word.line < number }
+
+    words.append(read_line(line, number))
+  }
+
   Poem { words, line_count: lines.size }
 }
 
 fn read_line(text: Str, line: Size) -> List<Word> {
+  claim if succeeds {
+    are_in_order(result) and every word in result { word.line == line }
+  }
+
   var words = List<Word>(), letters = "", column = 0
 
   // The added space ends the last word.
   for character in "{text} ".chars {
+    invariant are_in_order(words)
+    invariant every word in words { word.line == line and word.column + word.width < column }
+
     if has_no_place_on_a_line(character) { fail Unreadable.control_character(line, Int(character)) }
 
     if not character.is_space() {
@@ -97,8 +122,19 @@ pub fn Poem.columns(self) -> List<Int> { @words.map(word => Int(word.column)) }
 
 // Writes the poem with each word starting at its item of `columns`.
 pub fn Poem.write(self, columns: [Int]) -> Text {
+  claim result.bytes == page_text(self, columns, @line_count)
+
   var text = "", line = 0, used = 0
   for index, word in @words {
+    invariant if index == 0 {
+      line == 0 and used == 0
+    } else {
+      line == @words[index - 1].line and used == columns[index - 1] + @words[index - 1].width
+    }
+
+    invariant text.bytes == page_text(self, columns, line) + line_text(self, columns, line, index)
+
+    proof ends_lines(self, columns, index, line, word.line)
     if word.line > line {
       text.add("\n".repeat(word.line - line))
       line = word.line
@@ -110,5 +146,67 @@ pub fn Poem.write(self, columns: [Int]) -> Text {
     used = columns[index] + word.width
   }
 
+  proof ends_lines(self, columns, @words.size, line, @line_count)
   text + "\n".repeat(@line_count - line)
+}
+
+// The first `line_count` lines of a page that has the poem's words at these columns.
+pub spec fn page_text(poem: Poem, columns: [Int], line_count: Int) -> [u8] {
+  decreases line_count
+
+  if line_count <= 0 { return [] }
+  line = line_count - 1
+  page_text(poem, columns, line) + line_text(poem, columns, line, poem.words.size) + "\n".bytes
+}
+
+// Those of the first `count` words that belong on `line`, each after the spaces that bring it to
+// its column.
+spec fn line_text(poem: Poem, columns: [Int], line: Int, count: Int) -> [u8] {
+  decreases count
+
+  word = poem.words.get(count - 1) else return []
+  earlier = line_text(poem, columns, line, count - 1)
+  if word.line != line { return earlier }
+  earlier + " ".repeat(spaces_before(poem, columns, count - 1)).bytes + word.text.bytes
+}
+
+pub spec fn spaces_before(poem: Poem, columns: [Int], i: Int) -> Int {
+  column = columns.get(i) else 0
+  if poem.words.get(i - 1) is some(previous) and poem.words.get(i)?.line == previous.line {
+    column - (columns.get(i - 1) else 0) - previous.width
+  } else {
+    column
+  }
+}
+
+// Only a line's own words add to it.
+proof fn skips_words(poem: Poem, columns: [Int], line: Int, from: Int, to: Int) {
+  require 0 <= from <= to <= poem.words.size
+  require every i in from..to { poem.words[i].line != line }
+  decreases to
+
+  claim line_text(poem, columns, line, to) == line_text(poem, columns, line, from)
+
+  if from < to { skips_words(poem, columns, line, from, to - 1) }
+}
+
+// The first `count` words reach down to `line`, and the rest begin no higher than `next`.
+proof fn ends_lines(poem: Poem, columns: [Int], count: Int, line: Int, next: Int) {
+  require 0 <= count <= poem.words.size, 0 <= line <= next
+  require every i in 0..count { poem.words[i].line <= line }
+  require every i in count..poem.words.size { poem.words[i].line >= next }
+  decreases next
+
+  claim page_text(poem, columns, next) + line_text(poem, columns, next, count)
+    == page_text(poem, columns, line)
+      + line_text(poem, columns, line, count)
+      + "\n".repeat(next - line).bytes
+
+  if line < next {
+    ends_lines(poem, columns, count, line, next - 1)
+    skips_words(poem, columns, next - 1, count, poem.words.size)
+    skips_words(poem, columns, next, 0, count)
+    prove line_text(poem, columns, next, count) == []
+    prove "\n".repeat(next - line).bytes == "\n".repeat(next - 1 - line).bytes + "\n".bytes
+  }
 }
