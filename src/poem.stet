@@ -27,14 +27,27 @@ spec fn is_before(word: Word, other: Word) -> Bool {
 pub type Unreadable = not_utf8 | control_character(line: Int, code: Int)
 
 pub fn Poem.read(bytes: [u8]) -> Poem {
+  // Each line has the words that white space divides it into, and no others.
+  claim if succeeds {
+    bytes.utf8() is some(source)
+      and result.line_count == source.lines().size
+      and every number, line in source.lines() {
+        spelled_on(result.words, number) == words_in(line)
+      }
+  }
+
   text = bytes.utf8() else fail Unreadable.not_utf8
   lines = text.lines()
   var words = List<Word>()
   for number, line in lines {
     invariant are_in_order(words)
     invariant every word in words { word.line < number }
+    invariant every done in 0..number { spelled_on(words, done) == words_in(lines[done]) }
 
-    words.append(read_line(line, number))
+    found = read_line(line, number)
+    proof adds_line(words, found, number)
+    words.append(found)
+    prove spelled_on(words, number) == words_in(line)
   }
 
   Poem { words, line_count: lines.size }
@@ -48,7 +61,10 @@ fn read_line(text: Str, line: Size) -> List<Word> {
   var words = List<Word>(), letters = "", column = 0
 
   // The added space ends the last word.
-  for character in "{text} ".chars {
+  characters = text.char_list() + [' ']
+  for at, character in characters {
+    invariant letters.bytes == last_letters(characters[..at])
+    invariant words.map(word => word.text.bytes) == ended_words(characters[..at])
     invariant are_in_order(words)
     invariant every word in words { word.line == line and word.column + word.width < column }
 
@@ -65,14 +81,16 @@ fn read_line(text: Str, line: Size) -> List<Word> {
       column += width
     }
 
-    column += if character == '\t' {
-      tab_stop - column % tab_stop
-    } else {
-      unicode.char_width(character)
-    }
+    column += space_width(character, column)
   }
 
   words
+}
+
+fn space_width(space: Char, column: Size) -> Int {
+  claim if space.is_space() and not has_no_place_on_a_line(space) { result > 0 }
+
+  if space == '\t' { tab_stop - column % tab_stop } else { unicode.char_width(space) }
 }
 
 // After a control character or a stray line separator, there's no telling where a word stands.
@@ -148,6 +166,38 @@ pub fn Poem.write(self, columns: [Int]) -> Text {
 
   proof ends_lines(self, columns, @words.size, line, @line_count)
   text + "\n".repeat(@line_count - line)
+}
+
+// The runs of characters that aren't white space.
+spec fn words_in(text: Str) -> List<List<u8>> { ended_words(text.chars.remaining() + [' ']) }
+
+spec fn ended_words(characters: [Char]) -> List<List<u8>> {
+  last = characters.last() else return []
+  before = characters[..characters.size - 1]
+  ends_word = last.is_space() and last_letters(before).size > 0
+  if ends_word { ended_words(before) + [last_letters(before)] } else { ended_words(before) }
+}
+
+// What follows the last white space.
+spec fn last_letters(characters: [Char]) -> [u8] {
+  last = characters.last() else return []
+  if last.is_space() {
+    []
+  } else {
+    last_letters(characters[..characters.size - 1]) + "{last}".bytes
+  }
+}
+
+spec fn spelled_on(words: [Word], line: Int) -> List<List<u8>> {
+  words.filter(word => word.line == line).map(word => word.text.bytes)
+}
+
+proof fn adds_line(words: [Word], found: [Word], line: Int) {
+  require every word in words { word.line < line }
+  require every word in found { word.line == line }
+
+  claim spelled_on(words + found, line) == found.map(word => word.text.bytes)
+  claim every done in 0..line { spelled_on(words + found, done) == spelled_on(words, done) }
 }
 
 // The first `line_count` lines of a page that has the poem's words at these columns.
