@@ -11,10 +11,14 @@ pub spec fn holds(link: Link, columns: [Int]) -> Bool {
     and columns[link.from] + link.distance <= columns[link.to]
 }
 
+pub spec fn all_hold(links: [Link], columns: [Int]) -> Bool {
+  every link in links { holds(link, columns) }
+}
+
 pub spec fn is_layout(links: [Link], mark_count: Int, columns: [Int]) -> Bool {
   columns.size == mark_count
     and (every mark in 0..mark_count { columns[mark] >= 0 })
-    and (every link in links { holds(link, columns) })
+    and all_hold(links, columns)
 }
 
 // The two links that keep `to` exactly `distance` columns right of `from`.

@@ -1,5 +1,5 @@
 // What every fitted poem keeps, however narrow the page, and the narrowest page that can keep it.
-import ./links { Link, holds, is_layout, tightest }
+import ./links { Link, all_hold, is_layout, tightest }
 import ./poem { Poem }
 
 // The links that the poet has pinned. They join `mark_count` marks: the poem's words, and after
@@ -182,10 +182,6 @@ pub fn approved(poem: Poem, pins: Pins, proposed: [Int], width: Int) -> List<Int
 }
 
 // The rest of this file proves that the frame's links say no more and no less than the promises.
-
-spec fn all_hold(links: [Link], columns: [Int]) -> Bool {
-  every link in links { holds(link, columns) }
-}
 
 spec fn has_every_fence(poem: Poem, right_edge: Int, mark_count: Int) -> Bool {
   poem.words.size <= right_edge < mark_count and every i in 0..poem.words.size {
