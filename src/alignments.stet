@@ -1,8 +1,9 @@
 // Finds words that line up. In any text some do by chance, so these look for signs of intent.
 import unicode
 import ./lists { grouped, runs }
+import ./meaning { are_faithful, is_faithful, written }
 import ./poem { Poem, Row }
-import ./relationship { Relationship }
+import ./relationship { Relationship, rigid_links }
 
 // The eye doesn't connect different words that are more lines apart than this.
 pub const reach = 4
@@ -12,6 +13,8 @@ const least_lines = 3
 
 // Lines that begin in the same column, anywhere in the poem.
 pub fn margins(poem: Poem) -> List<Relationship> {
+  claim are_faithful(poem, result, written(poem))
+
   first_words = poem.rows().map(row => row.first)
   grouped(first_words, word => poem.words[word].column)
     .filter(words => words.size >= 2)
@@ -21,6 +24,8 @@ pub fn margins(poem: Poem) -> List<Relationship> {
 // Words that begin in the same column. `on_even_stairs` has the words that begin evenly stepped
 // lines, whose place the stair explains, whatever stands above them.
 pub fn aligned_starts(poem: Poem, on_even_stairs: Set<Size>) -> List<Relationship> {
+  claim are_faithful(poem, result, written(poem))
+
   phrases = phrase_columns(poem)
   var found = List<Relationship>()
   for stack in grouped(poem.indexes(), word => poem.words[word].column) {
@@ -48,6 +53,8 @@ pub fn aligned_starts(poem: Poem, on_even_stairs: Set<Size>) -> List<Relationshi
 
 // Phrases that begin in different columns and end in the same one, as when they're set flush right.
 pub fn aligned_ends(poem: Poem) -> List<Relationship> {
+  claim are_faithful(poem, result, written(poem))
+
   phrases = phrase_columns(poem)
   last_words = poem.indexes().filter(word => poem.ends_line(word) or poem.starts_phrase(word + 1))
   grouped(last_words, word => poem.words[word].end())
@@ -61,9 +68,13 @@ pub fn aligned_ends(poem: Poem) -> List<Relationship> {
 // Lines of one phrase each that begin in different columns, and have the same middle. Centering has
 // to round, so the middles may differ by half a column.
 pub fn centered_lines(poem: Poem) -> List<Relationship> {
+  claim are_faithful(poem, result, written(poem))
+
   phrases = phrase_columns(poem)
   var found = List<Relationship>(), block = List<Row>()
   for row in poem.rows() {
+    invariant poem.has_rows(block) and are_faithful(poem, found, written(poem))
+
     is_one_phrase = phrases[row.last] == phrases[row.first]
     if not is_one_phrase or not continues_block(poem, block, row) {
       if centered(poem, block) is some(relationship) { found.push(relationship) }
@@ -88,13 +99,32 @@ fn twice_middle(poem: Poem, row: Row) -> Int {
 }
 
 fn centered(poem: Poem, block: [Row]) -> Relationship? {
+  proved require poem.has_rows(block)
+
+  claim if result is some(found) { is_faithful(poem, found, written(poem)) }
+
   indents = Set.of(block.map(row => poem.words[row.first].column))
   if block.size < least_lines or indents.size == 1 { return none }
 
   // Each line moves whole, so that neither of its ends leaves the other behind.
-  words =
-    block.flat_map(row => List.filled_by(row.last - row.first + 1, at => Size(row.first + at)))
-  Relationship { ..Relationship.rigid(:center, poem, words), words: block.map(row => row.first) }
+  words = words_of(block)
+  prove every row in block {
+    every word in 0..poem.words.size {
+      if poem.words[word].line == poem.words[row.first].line { words.has(word) }
+    }
+  }
+
+  prove words.has(block[0].first)
+  links = rigid_links(poem, words)
+  Relationship { kind: :center, words: block.map(row => row.first), links }
+}
+
+fn words_of(rows: [Row]) -> List<Size> {
+  claim every row in rows {
+    every word in row.first..=row.last { result.has(word) }
+  }
+
+  rows.flat_map(row => List.filled_by(row.last - row.first + 1, at => Size(row.first + at)))
 }
 
 // A repeat doesn't count if it just follows from where the two phrases begin.

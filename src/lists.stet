@@ -7,6 +7,12 @@ pub fn grouped<T: Copy>(items: [T], key: fn(T) -> Int) -> List<List<T>> {
 
 // Cuts the list between each pair of neighbors that don't belong together.
 pub fn runs<T: Copy>(items: [T], belong_together: fn(T, T) -> Bool) -> List<List<T>> {
+  claim every run in result {
+    every item in run {
+      any given in items { identical(item, given) }
+    }
+  }
+
   var found = List<List<T>>(), start = 0
   for end in 1..=items.size {
     if end == items.size or not belong_together(items[end - 1], items[end]) {

@@ -121,9 +121,26 @@ pub fn Poem.indexes(self) -> List<Size> { List.filled_by(@words.size, index => S
 // A line that has words, by the indexes of its first and last.
 pub data Row { line: Size, first: Size, last: Size }
 
+pub spec fn Poem.has_row(self, row: Row) -> Bool {
+  row.first <= row.last < @words.size and every word in 0..@words.size {
+    (@words[word].line == row.line) == (row.first <= word <= row.last)
+  }
+}
+
+pub spec fn Poem.has_rows(self, rows: [Row]) -> Bool {
+  every row in rows { @has_row(row) }
+}
+
 pub fn Poem.rows(self) -> List<Row> {
+  claim @has_rows(result)
+
   var rows = List<Row>(), first = 0
   for last, word in @words {
+    invariant @has_rows(rows) and 0 <= first <= last
+    invariant if last < @words.size {
+      every i in 0..last { (@words[i].line == @words[last].line) == (i >= first) }
+    }
+
     if @ends_line(last) {
       rows.push(Row { line: word.line, first, last })
       first = last + 1

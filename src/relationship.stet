@@ -1,5 +1,6 @@
 // Something about a poem's shape that can be held, pinned or released.
-import ./links { Link, holds, locked }
+import ./links { Link, all_hold, holds, locked }
+import ./meaning { is_faithful, move_as_one, written }
 import ./poem { Poem }
 
 // When there isn't room for everything, the kinds nearer the top are held first. `own` is an
@@ -11,12 +12,20 @@ pub data Relationship { kind: Kind, words: List<Size>, links: List<Link> }
 
 // A relationship in which the words move as one.
 pub fn Relationship.rigid(kind: Kind, poem: Poem, words: [Size]) -> Relationship {
+  claim result.kind == kind and result.words == words
+  claim if kind is :own | :margin | :align | :ends { is_faithful(poem, result, written(poem)) }
+
   Relationship { kind, words, links: rigid_links(poem, words) }
 }
 
 // Links that hold when each word stands just as far from the first as it did.
 pub fn rigid_links(poem: Poem, words: [Size]) -> List<Link> {
   require words.size > 0
+
+  claim all_hold(result, written(poem))
+  claim every columns: List<Int> {
+    if all_hold(result, columns) { move_as_one(poem, words, columns) }
+  }
 
   claim every columns: List<Int> {
     if (every word in words { word < columns.size }) {
@@ -31,12 +40,4 @@ pub fn rigid_links(poem: Poem, words: [Size]) -> List<Link> {
   }
 
   links
-}
-
-spec fn move_as_one(poem: Poem, words: [Size], columns: [Int]) -> Bool {
-  every word in words { shift(poem, word, columns) == shift(poem, words[0], columns) }
-}
-
-spec fn shift(poem: Poem, word: Int, columns: [Int]) -> Int {
-  (columns.get(word) else 0) - (poem.words.get(word)?.column else 0)
 }

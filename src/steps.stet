@@ -1,7 +1,11 @@
 // Finds stepped lines: lines that follow each other, and each begin further to one side.
 import ./bands { visible_width }
-import ./links { Link, locked }
+import ./links { Link, all_hold, locked }
 import ./lists { runs }
+import ./meaning {
+  are_faithful, is_like_first, is_overlapping_stair, overlaps_at, keeps_step, keeps_step_at,
+  keeps_steps, written,
+}
 import ./poem { Poem, Row }
 import ./relationship { Relationship }
 
@@ -12,6 +16,8 @@ const most_lines_apart = 2
 const least_lines = 3
 
 pub fn find(poem: Poem) -> List<Relationship> {
+  claim are_faithful(poem, result, written(poem))
+
   var found = List<Relationship>()
   for direction in [1, -1] {
     for flight in runs(poem.rows(), (above, below) => is_step(poem, above, below, direction)) {
@@ -19,8 +25,7 @@ pub fn find(poem: Poem) -> List<Relationship> {
         flight.size == 2 and direction == 1 and clearance(poem, flight[0], flight[1]) >= 0
       if flight.size < least_lines and not is_dropped_line { continue }
 
-      rightward = if direction == 1 { copy flight } else { flight.reversed() }
-      links = flight_links(poem, rightward)
+      links = flight_links(poem, flight)
       found.push(Relationship { kind: :steps, words: flight.map(row => row.first), links })
     }
   }
@@ -53,25 +58,74 @@ fn clearance(poem: Poem, left: Row, right: Row) -> Int {
   poem.words[right.first].column - poem.words[left.last].end()
 }
 
-// `rightward` has the flight's rows from left to right.
-fn flight_links(poem: Poem, rightward: [Row]) -> List<Link> {
-  pairs = List.filled_by(rightward.size - 1, at => (rightward[at], rightward[at + 1]))
+fn flight_links(poem: Poem, flight: [Row]) -> List<Link> {
+  proved require poem.has_rows(flight)
 
-  // If the steps are all one size and some lines overlap, the others are only clear by chance.
-  is_even = Set.of(pairs.map(((left, right)) => step_size(poem, left, right))).size == 1
-  ignores_ends = is_even and pairs.any(((left, right)) => clearance(poem, left, right) < 0)
-
-  var links = List<Link>()
-  for (left, right) in pairs {
-    if ignores_ends or clearance(poem, left, right) < 0 {
-      distance = min(step_size(poem, left, right), visible_width)
-      links.push(Link { from: left.first, to: right.first, distance })
-    } else {
-      links.append(drop_links(poem, left, right))
+  spec first_words = flight.map(row => row.first)
+  claim all_hold(result, written(poem))
+  claim every columns: List<Int> {
+    if poem.words.size <= columns.size {
+      all_hold(result, columns) == keeps_steps(poem, first_words, columns)
     }
   }
 
+  may_drop = not are_clear_by_chance(poem, flight)
+  var links = List<Link>()
+  for at in 1..flight.size {
+    invariant all_hold(links, written(poem))
+    invariant every columns: List<Int> {
+      if poem.words.size <= columns.size {
+        all_hold(links, columns)
+          == every step in 1..at { keeps_step_at(poem, first_words, step, columns) }
+      }
+    }
+
+    (left, right) = left_and_right(poem, flight[at - 1], flight[at])
+    links.append(step_links(poem, left, right, may_drop))
+  }
+
   links
+}
+
+// If the steps are all one size and some lines overlap, the others are only clear by chance.
+fn are_clear_by_chance(poem: Poem, flight: [Row]) -> Bool {
+  proved require poem.has_rows(flight)
+
+  claim result == is_overlapping_stair(poem, flight.map(row => row.first))
+
+  spec first_words = flight.map(row => row.first)
+  var has_overlap = false
+  for at in 1..flight.size {
+    invariant every step in 1..at { is_like_first(poem, first_words, step) }
+    invariant has_overlap == any step in 1..at { overlaps_at(poem, first_words, step) }
+
+    (above, below) = (flight[at - 1], flight[at])
+    if step_size(poem, above, below) != step_size(poem, flight[0], flight[1]) { return false }
+
+    (left, right) = left_and_right(poem, above, below)
+    if clearance(poem, left, right) < 0 { has_overlap = true }
+  }
+
+  has_overlap
+}
+
+fn left_and_right(poem: Poem, above: Row, below: Row) -> (Row, Row) {
+  if step_size(poem, above, below) > 0 { (above, below) } else { (below, above) }
+}
+
+fn step_links(poem: Poem, left: Row, right: Row, may_drop: Bool) -> List<Link> {
+  proved require poem.has_row(left) and poem.has_row(right)
+
+  claim all_hold(result, written(poem))
+  claim every columns: List<Int> {
+    if poem.words.size <= columns.size {
+      all_hold(result, columns) == keeps_step(poem, left.first, right.first, may_drop, columns)
+    }
+  }
+
+  if may_drop and clearance(poem, left, right) >= 0 { return drop_links(poem, left, right) }
+  distance = min(step_size(poem, left, right), visible_width)
+  [Link { from: left.first, to: right.first, distance }]
 }
 
 // A line that picked up just where its neighbor left off still does, and one that began further

@@ -1,0 +1,139 @@
+// What it means for a relationship to be kept: README.md's table, said of the words and their
+// columns. Nothing here runs. The modules that find relationships prove that their links mean this,
+// so it doesn't share their helpers.
+import ./links { all_hold }
+import ./poem { Poem }
+import ./relationship { Relationship }
+
+pub spec fn is_kept(poem: Poem, relationship: Relationship, columns: [Int]) -> Bool {
+  words = relationship.words
+  match relationship.kind {
+    :own | :margin | :align | :ends => move_as_one(poem, words, columns)
+    :center => lines_move_as_one(poem, words, columns)
+    :steps => keeps_steps(poem, words, columns)
+    :voices | :channel => true
+  }
+}
+
+// Its links hold in `as_written`, and wherever they hold, it's kept.
+pub spec fn is_faithful(poem: Poem, relationship: Relationship, as_written: [Int]) -> Bool {
+  all_hold(relationship.links, as_written) and every columns: List<Int> {
+    if are_apart(poem, columns) and all_hold(relationship.links, columns) {
+      is_kept(poem, relationship, columns)
+    }
+  }
+}
+
+pub spec fn are_faithful(poem: Poem, found: [Relationship], as_written: [Int]) -> Bool {
+  every relationship in found { is_faithful(poem, relationship, as_written) }
+}
+
+// Each word has a column, and stands clear of those before it on its line.
+pub spec fn are_apart(poem: Poem, columns: [Int]) -> Bool {
+  poem.words.size <= columns.size and every j in 0..poem.words.size {
+    every i in 0..j {
+      if poem.words[i].line == poem.words[j].line { end(poem, columns, i) < columns[j] }
+    }
+  }
+}
+
+// The columns that the words were written in.
+pub spec fn written(poem: Poem) -> [Int] {
+  claim result.size == poem.words.size
+  claim every i in 0..result.size { result[i] == poem.words[i].column }
+
+  poem.words.map(word => Int(word.column))
+}
+
+pub spec fn move_as_one(poem: Poem, words: [Size], columns: [Int]) -> Bool {
+  every word in words { shift(poem, columns, word) == shift(poem, columns, words[0]) }
+}
+
+spec fn lines_move_as_one(poem: Poem, first_words: [Size], columns: [Int]) -> Bool {
+  every first in first_words {
+    every word in 0..poem.words.size {
+      if line(poem, word) == line(poem, first) {
+        shift(poem, columns, word) == shift(poem, columns, first_words[0])
+      }
+    }
+  }
+}
+
+pub spec fn keeps_steps(poem: Poem, first_words: [Size], columns: [Int]) -> Bool {
+  every at in 1..first_words.size { keeps_step_at(poem, first_words, at, columns) }
+}
+
+pub spec fn keeps_step_at(poem: Poem, first_words: [Size], at: Int, columns: [Int]) -> Bool {
+  if not 1 <= at < first_words.size { return true }
+  (left, right) = left_to_right(poem, first_words[at - 1], first_words[at])
+  keeps_step(poem, left, right, not is_overlapping_stair(poem, first_words), columns)
+}
+
+// `left` and `right` are the first words of two lines.
+pub spec fn keeps_step(poem: Poem, left: Int, right: Int, may_drop: Bool, columns: [Int]) -> Bool {
+  blanks = drop(poem, written(poem), left, right)
+  if not may_drop or blanks < 0 {
+    step(columns, left, right) >= min(step(written(poem), left, right), 2)
+  } else if blanks <= 1 {
+    drop(poem, columns, left, right) == blanks
+  } else {
+    drop(poem, columns, left, right) >= 1
+  }
+}
+
+// The steps are all one size, and some lines overlap.
+pub spec fn is_overlapping_stair(poem: Poem, first_words: [Size]) -> Bool {
+  (every at in 1..first_words.size { is_like_first(poem, first_words, at) })
+    and any at in 1..first_words.size { overlaps_at(poem, first_words, at) }
+}
+
+pub spec fn is_like_first(poem: Poem, first_words: [Size], at: Int) -> Bool {
+  1 <= at < first_words.size
+    and step(written(poem), first_words[at - 1], first_words[at])
+      == step(written(poem), first_words[0], first_words[1])
+}
+
+pub spec fn overlaps_at(poem: Poem, first_words: [Size], at: Int) -> Bool {
+  if not 1 <= at < first_words.size { return false }
+  (left, right) = left_to_right(poem, first_words[at - 1], first_words[at])
+  drop(poem, written(poem), left, right) < 0
+}
+
+pub spec fn left_to_right(poem: Poem, a: Int, b: Int) -> (Int, Int) {
+  if step(written(poem), a, b) > 0 { (a, b) } else { (b, a) }
+}
+
+// The blank columns from the end of `left`'s line to the word `right`.
+pub spec fn drop(poem: Poem, columns: [Int], left: Int, right: Int) -> Int {
+  start(columns, right) - end(poem, columns, last_on_line(poem, left))
+}
+
+pub spec fn last_on_line(poem: Poem, word: Int) -> Int {
+  decreases poem.words.size - word
+  claim if 0 <= word < poem.words.size {
+    word <= result < poem.words.size
+      and line(poem, result) == line(poem, word)
+      and line(poem, result + 1) != line(poem, word)
+  }
+
+  is_followed = 0 <= word < poem.words.size and line(poem, word + 1) == line(poem, word)
+  if is_followed { last_on_line(poem, word + 1) } else { word }
+}
+
+spec fn step(columns: [Int], from: Int, to: Int) -> Int {
+  start(columns, to) - start(columns, from)
+}
+
+spec fn shift(poem: Poem, columns: [Int], word: Int) -> Int {
+  start(columns, word) - start(written(poem), word)
+}
+
+pub spec fn start(columns: [Int], word: Int) -> Int { columns.get(word) else 0 }
+
+pub spec fn end(poem: Poem, columns: [Int], word: Int) -> Int {
+  start(columns, word) + (poem.words.get(word)?.width else 0)
+}
+
+pub spec fn line(poem: Poem, word: Int) -> Int {
+  if poem.words.get(word) is some(found) { found.line } else { -1 }
+}
