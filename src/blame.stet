@@ -27,7 +27,7 @@ pub data Blame {
 
 pub fn Blame.of(request: Request, width: Int) -> Blame {
   poem = request.poem
-  no_pins = Pins { links: [], mark_count: request.reading.mark_count }
+  no_pins = Pins { links: [], mark_count: request.reading.mark_count() }
   unpinned = promises.narrowest(poem, no_pins)
   relieved_width = max(width, unpinned.width)
   board = Board(Frame.of(poem, no_pins), relieved_width)

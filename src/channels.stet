@@ -1,16 +1,27 @@
 // Finds white channels: gaps between words that run on into each other, down the page. Here a gap
 // is known by the index of the word after it.
+part proofs/channels
+
 import ./alignments { reach }
 import ./bands { Band, rows_within }
-import ./links { Link }
+import ./links { Link, all_hold }
+import ./meaning {
+  are_apart, are_faithful, has_words_as_written, end, keeps_side, stays_straight, keeps_channel,
+  line, runs_through, start, stays_parted, was_white, written,
+}
 import ./poem { Poem, Row }
 import ./relationship { Relationship }
 
 const least_gaps = 3
 
-// Each straight stretch of a channel takes a new mark as its guide, which adds to `mark_count`.
+// Each straight stretch of a channel takes a new mark as its guide, whose column is added to
+// `as_written`.
 // The gaps before a voice are its gutter, and no part of a channel.
-pub fn find(poem: Poem, voices: [Relationship], edit mark_count: Size) -> List<Relationship> {
+pub fn find(poem: Poem, voices: [Relationship], edit as_written: List<Int>) -> List<Relationship> {
+  proved require has_words_as_written(poem, as_written)
+
+  claim has_words_as_written(poem, as_written) and are_faithful(poem, result, as_written)
+
   rows = poem.rows()
   var is_taken = List.filled(poem.words.size, false), found = List<Relationship>()
   for voice in voices {
@@ -18,16 +29,20 @@ pub fn find(poem: Poem, voices: [Relationship], edit mark_count: Size) -> List<R
   }
 
   for source in 0..poem.words.size {
+    invariant has_words_as_written(poem, as_written) and are_faithful(poem, found, as_written)
+
     if not is_gap(poem, source) or is_taken[source] { continue }
 
     var gaps: List<Size> = [source]
     while next_gap(poem, rows, gaps[gaps.size - 1], is_taken) is some(gap) {
+      invariant is_channel(poem, gaps)
+
       is_taken[gap] = true
       gaps.push(gap)
     }
 
     if gaps.size >= least_gaps {
-      links = channel_links(poem, rows, gaps, edit mark_count)
+      links = channel_links(poem, rows, gaps, edit as_written)
       found.push(Relationship { kind: :channel, words: gaps, links })
     }
   }
@@ -45,21 +60,41 @@ fn band_of(poem: Poem, gap: Size) -> Band {
 
 // The nearest gap below that overlaps this one. Lines in between have to leave the overlap white.
 fn next_gap(poem: Poem, rows: [Row], gap: Size, is_taken: [Bool]) -> Size? {
-  (band, line) = (band_of(poem, gap), poem.words[gap].line)
-  below = rows_within(rows, line + 1, line + reach)
+  proved require poem.has_just_rows(rows)
+
+  claim if result is some(next) { follows_a_word(poem, next) and runs_into(poem, gap, next) }
+
+  (band, top) = (band_of(poem, gap), poem.words[gap].line)
+  below = rows_within(rows, top + 1, top + reach)
   for passed, row in below {
     next = overlapping_gaps(poem, row, band)
         .filter(other => not is_taken[other])
         .max_by(other => band.overlap(band_of(poem, other)).size())
       else continue
     overlap = band.overlap(band_of(poem, next))
-    return if below[..passed].all(between => overlap.is_white(poem, between)) { next } else { none }
+    if not below[..passed].all(between => overlap.is_white(poem, between)) { return none }
+    prove every word in poem.words {
+      if top < word.line < row.line {
+        any between in below[..passed] { between.line == word.line }
+      }
+    }
+
+    return next
   }
 
   none
 }
 
 fn overlapping_gaps(poem: Poem, row: Row, band: Band) -> List<Size> {
+  proved require poem.has_row(row)
+
+  claim every gap in result {
+    follows_a_word(poem, gap)
+      and line(poem, gap) == row.line
+      and max(band.start, end(poem, written(poem), gap - 1))
+        < min(band.end, start(written(poem), gap))
+  }
+
   (_, some(first)) = band.banks(poem, row) else return []
   var gaps = List<Size>()
   for word in first..=row.last {
@@ -71,14 +106,72 @@ fn overlapping_gaps(poem: Poem, row: Row, band: Band) -> List<Size> {
 }
 
 // A channel may wind. Each stretch that's straight stays so, even where it overlaps another.
-fn channel_links(poem: Poem, rows: [Row], gaps: [Size], edit mark_count: Size) -> List<Link> {
+fn channel_links(poem: Poem, rows: [Row], gaps: [Size], edit as_written: List<Int>) -> List<Link> {
+  proved require poem.has_just_rows(rows) and is_channel(poem, gaps)
+  proved require has_words_as_written(poem, as_written)
+
+  claim (old as_written).is_prefix_of(as_written) and has_words_as_written(poem, as_written)
+  claim all_hold(result, as_written)
+  claim every columns: List<Int> {
+    if are_apart(poem, columns) and all_hold(result, columns) { keeps_channel(poem, gaps, columns) }
+  }
+
   var links = List<Link>(), next = 1
   while next < gaps.size {
-    Stretch { first, last, band } = stretch_through(poem, gaps, next)
-    beside = rows_within(rows, poem.words[gaps[first]].line, poem.words[gaps[last]].line)
-    links.append(band.links(poem, beside, mark_count))
-    mark_count += 1
-    next = last + 1
+    invariant (old as_written).is_prefix_of(as_written) and has_words_as_written(poem, as_written)
+    invariant all_hold(links, as_written) and 1 <= next
+    invariant every columns: List<Int> {
+      if are_apart(poem, columns) and all_hold(links, columns) {
+        every last in 0..next {
+          every first in 0..last { stays_straight(poem, gaps, first, last, columns) }
+        }
+      }
+    }
+
+    stretch = stretch_through(poem, gaps, next)
+    guide = as_written.size
+    as_written.push(stretch.band.end)
+    links.append(stretch_links(poem, rows, gaps, stretch, guide))
+    next = stretch.last + 1
+  }
+
+  links
+}
+
+fn stretch_links(
+  poem: Poem,
+  rows: [Row],
+  gaps: [Size],
+  stretch: Stretch,
+  guide: Size,
+) -> List<Link> {
+  proved require poem.has_just_rows(rows) and is_channel(poem, gaps)
+  proved require is_straight(poem, gaps, stretch) and stretch.first < stretch.last
+
+  claim every columns: List<Int> {
+    if has_words_as_written(poem, columns) and columns.get(guide) == stretch.band.end {
+      all_hold(result, columns)
+    }
+  }
+
+  claim every columns: List<Int> {
+    if are_apart(poem, columns) and all_hold(result, columns) {
+      is_held_straight(poem, gaps, stretch, columns)
+    }
+  }
+
+  Stretch { first, last, band } = stretch
+  beside = rows_within(rows, poem.words[gaps[first]].line, poem.words[gaps[last]].line)
+  proof stretch_was_white(poem, gaps, first, last, band.start, band.end)
+  links = band.links(poem, beside, guide)
+  prove every columns: List<Int> {
+    if are_apart(poem, columns) and all_hold(links, columns) {
+      is_held_straight(poem, gaps, stretch, columns)
+    }
+  } by {
+    if are_apart(poem, columns) and all_hold(links, columns) {
+      guide_holds_it_straight(poem, gaps, stretch, start(columns, guide), columns)
+    }
   }
 
   links
@@ -87,15 +180,33 @@ fn channel_links(poem: Poem, rows: [Row], gaps: [Size], edit mark_count: Size) -
 // A channel's gaps from `first` to `last`, including both, and the band that they all share.
 data Stretch { first: Size, last: Size, band: Band }
 
-// Goes as far up from the gap at `start` as the channel is straight, and then as far down.
-fn stretch_through(poem: Poem, gaps: [Size], start: Size) -> Stretch {
-  var first = start, last = start, band = band_of(poem, gaps[start])
+// Goes as far up from the gap at `origin` as the channel is straight, and then as far down.
+fn stretch_through(poem: Poem, gaps: [Size], origin: Size) -> Stretch {
+  proved require is_channel(poem, gaps) and 1 <= origin < gaps.size
+
+  claim is_straight(poem, gaps, result) and result.first < origin <= result.last
+  claim every top in 0..result.first {
+    every column: Int { not runs_through(poem, gaps, top, origin, column) }
+  }
+
+  var first = origin, last = origin, band = band_of(poem, gaps[origin])
   while first > 0 and band.overlap(band_of(poem, gaps[first - 1])).size() > 0 {
+    invariant first <= origin and is_straight(poem, gaps, Stretch { first, last, band })
+    invariant every column: Int {
+      if runs_through(poem, gaps, first, origin, column) { band.start <= column < band.end }
+    }
+
     first -= 1
     band = band.overlap(band_of(poem, gaps[first]))
   }
 
+  prove every top in 0..first {
+    every column: Int { not runs_through(poem, gaps, top, origin, column) }
+  }
+
   while last < gaps.size - 1 and band.overlap(band_of(poem, gaps[last + 1])).size() > 0 {
+    invariant origin <= last and is_straight(poem, gaps, Stretch { first, last, band })
+
     last += 1
     band = band.overlap(band_of(poem, gaps[last]))
   }

@@ -12,7 +12,7 @@ pub type Stance = pinned | held | released
 
 // A poem, and what the poet wants done with each of its relationships.
 pub data Request { poem: Poem, reading: Reading, stances: List<Stance> }
-  where stances.size == reading.relationships.size, poem.words.size <= reading.mark_count
+  where stances.size == reading.relationships.size, poem.words.size <= reading.as_written.size
 
 pub fn Request.with_stance(self, stance: Stance) -> List<Size> {
   claim every index in result { index < @stances.size and @stances[index] == stance }
@@ -29,7 +29,7 @@ pub fn Request.with_stance(self, stance: Stance) -> List<Size> {
 }
 
 pub fn Request.pins(self) -> Pins {
-  claim result.mark_count == @reading.mark_count
+  claim result.mark_count == @reading.mark_count()
   claim every index in 0..@stances.size {
     if @stances[index] == :pinned {
       every link in @reading.relationships[index].links { result.links.has(link) }
@@ -42,7 +42,7 @@ pub fn Request.pins(self) -> Pins {
     }
   }
 
-  Pins { links: @links_of(@with_stance(:pinned)), mark_count: @reading.mark_count }
+  Pins { links: @links_of(@with_stance(:pinned)), mark_count: @reading.mark_count() }
 }
 
 fn Request.links_of(self, indexes: [Size]) -> List<Link> {

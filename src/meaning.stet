@@ -11,7 +11,8 @@ pub spec fn is_kept(poem: Poem, relationship: Relationship, columns: [Int]) -> B
     :own | :margin | :align | :ends => move_as_one(poem, words, columns)
     :center => lines_move_as_one(poem, words, columns)
     :steps => keeps_steps(poem, words, columns)
-    :voices | :channel => true
+    :voices => move_as_one(poem, words, columns) and keeps_gutter(poem, words, columns)
+    :channel => keeps_channel(poem, words, columns)
   }
 }
 
@@ -45,6 +46,13 @@ pub spec fn written(poem: Poem) -> [Int] {
   poem.words.map(word => Int(word.column))
 }
 
+// Columns for the words as they were written, and then for any guides.
+pub spec fn has_words_as_written(poem: Poem, columns: [Int]) -> Bool {
+  poem.words.size <= columns.size
+    and (every i in 0..poem.words.size { columns[i] == poem.words[i].column })
+    and every column in columns { column >= 0 }
+}
+
 pub spec fn move_as_one(poem: Poem, words: [Size], columns: [Int]) -> Bool {
   every word in words { shift(poem, columns, word) == shift(poem, columns, words[0]) }
 }
@@ -54,6 +62,86 @@ spec fn lines_move_as_one(poem: Poem, first_words: [Size], columns: [Int]) -> Bo
     every word in 0..poem.words.size {
       if line(poem, word) == line(poem, first) {
         shift(poem, columns, word) == shift(poem, columns, first_words[0])
+      }
+    }
+  }
+}
+
+// The two columns before a voice stay white on each line where they were, from the line before the
+// voice to the line after it.
+pub spec fn keeps_gutter(poem: Poem, voice: [Size], columns: [Int]) -> Bool {
+  [top, ..] = voice else return false
+  (was, now) = (start(written(poem), top), start(columns, top))
+  every word in 0..poem.words.size {
+    is_beside = line(poem, top) - 1 <= line(poem, word) <= line(poem, voice[voice.size - 1]) + 1
+    if is_beside and was_white(poem, line(poem, word), was - 2, was) {
+      keeps_side(poem, word, was - 2, now - 2, now, columns)
+    }
+  }
+}
+
+// Whether the columns `from..to` of a line were white.
+pub spec fn was_white(poem: Poem, number: Int, from: Int, to: Int) -> Bool {
+  every word in poem.words {
+    if word.line == number { word.column + word.width <= from or word.column >= to }
+  }
+}
+
+// A word that was left of the column `divide` is left of the columns `from..to`, and any other is
+// right of them.
+pub spec fn keeps_side(
+  poem: Poem,
+  word: Int,
+  divide: Int,
+  from: Int,
+  to: Int,
+  columns: [Int],
+) -> Bool {
+  if end(poem, written(poem), word) <= divide {
+    end(poem, columns, word) <= from
+  } else {
+    start(columns, word) >= to
+  }
+}
+
+// Wherever a white column ran straight through two or more of a channel's gaps, one still does. A
+// gap is known by the word after it.
+pub spec fn keeps_channel(poem: Poem, gaps: [Size], columns: [Int]) -> Bool {
+  every last in 0..gaps.size {
+    every first in 0..last { stays_straight(poem, gaps, first, last, columns) }
+  }
+}
+
+pub spec fn stays_straight(
+  poem: Poem,
+  gaps: [Size],
+  first: Int,
+  last: Int,
+  columns: [Int],
+) -> Bool {
+  0 <= first <= last < gaps.size and every column: Int {
+    if runs_through(poem, gaps, first, last, column) {
+      stays_parted(poem, line(poem, gaps[first]), line(poem, gaps[last]), column, columns)
+    }
+  }
+}
+
+// Whether `column` was in each gap from `first` to `last`, including both.
+pub spec fn runs_through(poem: Poem, gaps: [Size], first: Int, last: Int, column: Int) -> Bool {
+  0 <= first and last < gaps.size and every at in first..last + 1 {
+    end(poem, written(poem), gaps[at] - 1) <= column < start(written(poem), gaps[at])
+  }
+}
+
+// On the lines from `top` to `bottom`, all the words that were left of `column` end at least a
+// column before any that was right of it begins.
+pub spec fn stays_parted(poem: Poem, top: Int, bottom: Int, column: Int, columns: [Int]) -> Bool {
+  every left in 0..poem.words.size {
+    every right in 0..poem.words.size {
+      if top <= line(poem, left) <= bottom
+          and top <= line(poem, right) <= bottom
+          and end(poem, written(poem), left) <= column < start(written(poem), right) {
+        end(poem, columns, left) < start(columns, right)
       }
     }
   }

@@ -131,12 +131,30 @@ pub spec fn Poem.has_rows(self, rows: [Row]) -> Bool {
   every row in rows { @has_row(row) }
 }
 
+pub spec fn Poem.has_just_rows(self, rows: [Row]) -> Bool {
+  @has_rows(rows) and run_down(rows) and every word in @words {
+    any row in rows { row.line == word.line }
+  }
+}
+
+pub spec fn run_down(rows: [Row]) -> Bool {
+  every j in 0..rows.size {
+    every i in 0..j { rows[i].line < rows[j].line }
+  }
+}
+
 pub fn Poem.rows(self) -> List<Row> {
-  claim @has_rows(result)
+  claim @has_just_rows(result)
 
   var rows = List<Row>(), first = 0
   for last, word in @words {
-    invariant @has_rows(rows) and 0 <= first <= last
+    invariant @has_rows(rows) and run_down(rows) and 0 <= first <= last
+    invariant last < @words.size or first == last
+    invariant every row in rows { row.last < first }
+    invariant every i in 0..first {
+      any row in rows { row.line == @words[i].line }
+    }
+
     invariant if last < @words.size {
       every i in 0..last { (@words[i].line == @words[last].line) == (i >= first) }
     }

@@ -1,18 +1,29 @@
 // Reads a poem for all its relationships, and names them.
 import ./alignments
 import ./channels
+import ./meaning { are_faithful, has_words_as_written, written }
 import ./poem { Poem }
 import ./relationship { Relationship }
 import ./steps
 import ./voices
 
 // The relationships are in order of kind, and then of where they begin. `names` has one for each,
-// such as align-2. Their links join `mark_count` marks, of which the first are the poem's words.
-pub data Reading { relationships: List<Relationship>, names: List<Text>, mark_count: Size }
+// such as align-2. Their links join the poem's words and some guides, and `as_written` has the
+// column that each of those marks began in.
+pub data Reading { relationships: List<Relationship>, names: List<Text>, as_written: List<Int> }
+
+pub fn Reading.mark_count(self) -> Size { @as_written.size }
+
+// The poem as it was written holds all the links, and each relationship is kept if its own hold.
+pub spec fn Reading.is_of(self, poem: Poem) -> Bool {
+  has_words_as_written(poem, @as_written) and are_faithful(poem, @relationships, @as_written)
+}
 
 // Each item of `own` has the words of an alignment that the poet has pointed out.
 pub fn Reading.of(poem: Poem, own: [List<Size>] = []) -> Reading {
-  var mark_count: Size = poem.words.size
+  claim result.is_of(poem)
+
+  var as_written = poem.columns()
   voices_found = voices.find(poem)
   flights = steps.find(poem)
   on_even_stairs = Set.of(flights.flat_map(flight => steps.even_stairs(poem, flight).join([])))
@@ -21,10 +32,12 @@ pub fn Reading.of(poem: Poem, own: [List<Size>] = []) -> Reading {
     + apart_from(voices_found, alignments.aligned_starts(poem, on_even_stairs) + flights)
     + alignments.aligned_ends(poem)
     + alignments.centered_lines(poem)
-    + channels.find(poem, voices_found, edit mark_count)
-  relationships.append(own.map(words => Relationship.rigid(:own, poem, words)))
+    + own.map(words => Relationship.rigid(:own, poem, words))
+  prove are_faithful(poem, relationships, written(poem))
+  relationships.append(channels.find(poem, voices_found, edit as_written))
+  prove are_faithful(poem, relationships, as_written)
   relationships.sort_by(found => (Int(found.kind), found.words[0]))
-  Reading { relationships, names: names_of(relationships), mark_count }
+  Reading { relationships, names: names_of(relationships), as_written }
 }
 
 // Leaves out what only describes part of a voice again, so that releasing the voice frees its
