@@ -1,6 +1,7 @@
 // Fits a poem to a width: first the promises, then the relationships, and then the spacing.
 import ./board { Board }
-import ./links { Link, holds }
+import ./links { Link, all_hold, holds }
+import ./meaning { is_kept, written }
 import ./poem { Poem }
 import ./promises { Frame, Pins, keeps_promises }
 import ./reading { Reading }
@@ -53,9 +54,28 @@ fn Request.links_of(self, indexes: [Size]) -> List<Link> {
 pub type Outcome = fitted(columns: List<Int>, gave_way: List<Size>) | too_wide(narrowest: Int)
 
 pub fn fit(request: Request, width: Int) -> Outcome {
+  proved require request.reading.is_of(request.poem)
+
   spec poem = request.poem
   spec pinned = request.pins()
   claim if result is :fitted(columns, _) { keeps_promises(poem, pinned, columns, width) }
+
+  // Whatever isn't released or named is there to be seen.
+  claim if result is :fitted(columns, gave_way) {
+    every index, relationship in request.reading.relationships {
+      stance = request.stances[index]
+      if stance == :pinned or (stance == :held and not gave_way.has(index)) {
+        is_kept(poem, relationship, columns)
+      }
+    }
+  }
+
+  // A poem that already fits keeps its spacing.
+  claim if width >= 0 and (every word in poem.words { word.column + word.width <= width }) {
+    result is :fitted(columns, gave_way)
+      and gave_way.size == 0
+      and every index, word in poem.words { columns[index] == word.column }
+  }
 
   // No held relationship is lost without being named.
   claim if result is :fitted(columns, gave_way) {
@@ -91,10 +111,16 @@ pub fn fit(request: Request, width: Int) -> Outcome {
   }
 
   pins = request.pins()
+  if request.poem.width() <= width {
+    proof promises.kept_as_written(poem, pins, request.reading.as_written, width)
+    return :fitted(request.reading.as_written, [])
+  }
+
   narrowest = promises.narrowest(request.poem, pins)
   if width < narrowest.width { return :too_wide(narrowest.width) }
 
   columns = promises.approved(request.poem, pins, arrange(request, width), width)
+  proof promises.all_are_apart(poem, columns, poem.words.size)
   :fitted(columns, request.with_stance(:held).filter(index => is_broken(request, index, columns)))
 }
 

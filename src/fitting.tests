@@ -31,6 +31,17 @@ test "a poem that fits keeps its spacing" {
   expect fitted("", 1) == ""
 }
 
+// `fit` returns such a poem without arranging it, so this is what shows that the springs open
+// fully.
+test "with room for the whole poem, arranging it puts each word back where it was" {
+  text = each(
+    "   rain     on\n\n         the   glass\n",
+    "  aaaaaaa\n     bbbbbbb\n        ccccccc   d\n",
+  )
+  request = request_for(text)
+  expect request.poem.write(arrange(request, request.poem.width() + each(0, 1, 50))) == text
+}
+
 test "gaps shrink in proportion" {
   expect fitted("a      b            c\n", 12) == "a   b      c\n"
 }

@@ -60,6 +60,8 @@ fn tell(message: Str) { io.print_error("poemfit: {message}") }
 fn read(poem: Poem) { print(report.overview(poem, Reading.of(poem))) }
 
 fn request_for(take poem: Poem, options: FitOptions) -> Request {
+  claim if succeeds { result.reading.is_of(result.poem) }
+
   var own = List<List<Size>>()
   for written in options.align {
     words = own_alignment.words(poem, written) catch e {

@@ -168,7 +168,12 @@ pub fn Poem.rows(self) -> List<Row> {
   rows
 }
 
-pub fn Poem.width(self) -> Int { @words.map(word => word.end()).max() else 0 }
+pub fn Poem.width(self) -> Int {
+  claim result >= 0 and every word in @words { word.column + word.width <= result }
+  claim result == 0 or any word in @words { word.column + word.width == result }
+
+  @words.map(word => word.end()).max() else 0
+}
 
 // Where each word stands in the poem as it was written.
 pub fn Poem.columns(self) -> List<Int> { @words.map(word => Int(word.column)) }

@@ -1,5 +1,6 @@
 // What every fitted poem keeps, however narrow the page, and the narrowest page that can keep it.
 import ./links { Link, all_hold, is_layout, tightest }
+import ./meaning { are_apart, end, has_words_as_written }
 import ./poem { Poem }
 
 // The links that the poet has pinned. They join `mark_count` marks: the poem's words, and after
@@ -43,6 +44,28 @@ spec fn is_first(poem: Poem, i: Int) -> Bool {
 }
 
 spec fn at(columns: [Int], mark: Int) -> Int { columns.get(mark) else 0 }
+
+pub proof fn kept_as_written(poem: Poem, pins: Pins, columns: [Int], width: Int) {
+  require has_words_as_written(poem, columns), columns.size == pins.mark_count
+  require all_hold(pins.links, columns)
+  require width >= 0, every word in poem.words { word.column + word.width <= width }
+
+  claim keeps_promises(poem, pins, columns, width) and are_apart(poem, columns)
+}
+
+// If each word is clear of the one before it, it's clear of all that come before it on its line.
+pub proof fn all_are_apart(poem: Poem, columns: [Int], count: Int) {
+  require 0 <= count <= poem.words.size <= columns.size, keeps_words_apart(poem, columns)
+  decreases count
+
+  claim every j in 0..count {
+    every i in 0..j {
+      if poem.words[i].line == poem.words[j].line { end(poem, columns, i) < columns[j] }
+    }
+  }
+
+  if count > 0 { all_are_apart(poem, columns, count - 1) }
+}
 
 // The promises as links. They need some more marks, which come after those of the pins: the page's
 // right edge, and then a fence for each column that a line might have begun in. Lines that began
