@@ -37,10 +37,7 @@ pub type LinkId { index: Size }
 
 // The frame has to fit in `width`.
 pub fn Board.new(frame: Frame, width: Int) -> Board {
-  claim every other: List<Int> {
-    result.allows(other)
-      == (is_layout(frame.links, frame.mark_count, other) and other[frame.right_edge] <= width)
-  }
+  claim every other: List<Int> { result.allows(other) == frame.allows(other, width) }
 
   columns = tightest(frame.links, frame.mark_count)
   if columns[frame.right_edge] > width { panic("the frame is wider than the board") }

@@ -1,12 +1,12 @@
-// Fits a poem to a width: first the promises, then the relationships, and then the spacing.
+// Fits a poem to a width, or refuses it. The claims of `fit` are the rules in NOTES.md.
 import ./board { Board }
 import ./links { Link, all_hold, holds }
-import ./meaning { is_kept, written }
+import ./meaning { is_joined, is_kept, keeps_phrases, written }
 import ./poem { Poem }
-import ./promises { Frame, Pins, keeps_promises }
+import ./promises { Frame, Pins, keeps_promises, with_frame }
 import ./reading { Reading }
 import ./spread
-import ./steps
+import ./arranging
 
 // A held relationship gives way if there's no room for it, and a pinned one never does.
 pub type Stance = pinned | held | released
@@ -46,7 +46,7 @@ pub fn Request.pins(self) -> Pins {
   Pins { links: @links_of(@with_stance(:pinned)), mark_count: @reading.mark_count() }
 }
 
-fn Request.links_of(self, indexes: [Size]) -> List<Link> {
+pub fn Request.links_of(self, indexes: [Size]) -> List<Link> {
   indexes.flat_map(index => @reading.relationships[index].links)
 }
 
@@ -95,6 +95,24 @@ pub fn fit(request: Request, width: Int) -> Outcome {
     }
   }
 
+  // A relationship is held whenever there's room for it.
+  claim if result is :fitted(columns, gave_way) {
+    every index in gave_way {
+      every other: List<Int> {
+        if keeps_promises(poem, pinned, other, width) {
+          not arranging.finds_room(request, index, columns, other)
+        }
+      }
+    }
+  }
+
+  // If there's room for everything, nothing gives way.
+  claim every other: List<Int> {
+    if keeps_everything(request, other) and keeps_promises(poem, pinned, other, width) {
+      result is :fitted(_, gave_way) and gave_way.size == 0
+    }
+  }
+
   // A poem is refused only if no layout fits, and none fits a page narrower than the one it's
   // given.
   claim if result is :too_wide(least) {
@@ -119,7 +137,7 @@ pub fn fit(request: Request, width: Int) -> Outcome {
   narrowest = promises.narrowest(request.poem, pins)
   if width < narrowest.width { return :too_wide(narrowest.width) }
 
-  columns = promises.approved(request.poem, pins, arrange(request, width), width)
+  columns = arranging.arrange(request, width)
   proof promises.all_are_apart(poem, columns, poem.words.size)
   :fitted(columns, request.with_stance(:held).filter(index => is_broken(request, index, columns)))
 }
@@ -129,46 +147,35 @@ fn is_broken(request: Request, index: Size, columns: [Int]) -> Bool {
   links.any(link => columns[link.from] + link.distance > columns[link.to])
 }
 
-// Proposes a column for each mark of the request's frame, which has to fit in `width`.
-fn arrange(request: Request, width: Int) -> List<Int> {
-  var board = Board(Frame.of(request.poem, request.pins()), width)
-  for link in phrase_links(request.poem) { _ = board.try_hold([link]) }
-
-  var crowded_out = List<Size>()
-  for index in request.with_stance(:held) {
-    if not board.try_hold(request.reading.relationships[index].links) { crowded_out.push(index) }
+pub spec fn keeps_everything(request: Request, columns: [Int]) -> Bool {
+  keeps_phrases(request.poem, columns) and every index, stance in request.stances {
+    if stance == :held { arranging.is_held_by(request, index, columns) }
   }
-
-  // One long line shouldn't undo a relationship for all the others, so keep what can be kept.
-  // Steps are the exception, since the first few would take all the room.
-  crowded_out.retain(index => request.reading.relationships[index].kind != :steps)
-  for link in request.links_of(crowded_out) { _ = board.try_hold([link]) }
-
-  spread.spread(request.poem, even_stairs(request), edit board)
-  board.columns
-}
-
-fn even_stairs(request: Request) -> List<List<Size>> {
-  (request.with_stance(:pinned) + request.with_stance(:held))
-    .filter(index => request.reading.relationships[index].kind == :steps)
-    .flat_map(index => steps.even_stairs(request.poem, request.reading.relationships[index]))
 }
 
 // The narrowest page on which nothing gives way and no phrase is pulled apart.
 pub fn width_for_everything(request: Request) -> Int {
-  pins = request.pins()
-  links = pins.links + phrase_links(request.poem) + request.links_of(request.with_stance(:held))
-  promises.narrowest(request.poem, Pins { ..pins, links }).width
-}
-
-// These keep words that had one space between them from being pulled apart.
-fn phrase_links(poem: Poem) -> List<Link> {
-  var links = List<Link>()
-  for index in 0..poem.words.size {
-    if not poem.starts_phrase(index) {
-      links.push(Link { from: index, to: index - 1, distance: -poem.words[index - 1].width - 1 })
-    }
+  spec pinned = request.pins()
+  claim any columns: List<Int> {
+    keeps_everything(request, columns) and keeps_promises(request.poem, pinned, columns, result)
   }
 
-  links
+  pins = request.pins()
+  links =
+    pins.links + arranging.phrase_links(request.poem) + request.links_of(request.with_stance(:held))
+  layout = promises.narrowest(request.poem, Pins { ..pins, links })
+  prove keeps_everything(request, layout.columns)
+  prove keeps_promises(request.poem, pinned, layout.columns, layout.width)
+  layout.width
+}
+
+// The width that the poet is told of does what it says, and so does any that's wider.
+pub proof fn nothing_gives_way(request: Request, width: Int) {
+  require request.reading.is_of(request.poem)
+
+  claim if width_for_everything(request) returns enough {
+    if fit(request, width) returns outcome {
+      if width >= enough { outcome is :fitted(_, gave_way) and gave_way.size == 0 }
+    }
+  }
 }

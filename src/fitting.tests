@@ -1,3 +1,5 @@
+import ./arranging
+
 // Every relationship is held, except for those that are named.
 fn request_for(text: Str, pin: Str = "", release: Str = "") -> Request {
   poem = Poem.read(text)
@@ -39,7 +41,8 @@ test "with room for the whole poem, arranging it puts each word back where it wa
     "  aaaaaaa\n     bbbbbbb\n        ccccccc   d\n",
   )
   request = request_for(text)
-  expect request.poem.write(arrange(request, request.poem.width() + each(0, 1, 50))) == text
+  expect request.poem.write(arranging.arrange(request, request.poem.width() + each(0, 1, 50)))
+    == text
 }
 
 test "gaps shrink in proportion" {

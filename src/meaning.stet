@@ -53,6 +53,20 @@ pub spec fn has_words_as_written(poem: Poem, columns: [Int]) -> Bool {
     and every column in columns { column >= 0 }
 }
 
+// Whether a word is just one space after the word before it.
+pub spec fn is_joined(poem: Poem, columns: [Int], word: Int) -> Bool {
+  1 <= word < poem.words.size
+    and word < columns.size
+    and line(poem, word - 1) == line(poem, word)
+    and start(columns, word) <= end(poem, columns, word - 1) + 1
+}
+
+pub spec fn keeps_phrases(poem: Poem, columns: [Int]) -> Bool {
+  every word in 0..poem.words.size {
+    if is_joined(poem, written(poem), word) { is_joined(poem, columns, word) }
+  }
+}
+
 pub spec fn move_as_one(poem: Poem, words: [Size], columns: [Int]) -> Bool {
   every word in words { shift(poem, columns, word) == shift(poem, columns, words[0]) }
 }

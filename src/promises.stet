@@ -73,19 +73,29 @@ pub proof fn all_are_apart(poem: Poem, columns: [Int], count: Int) {
 // in order without a link for each pair.
 pub data Frame { links: List<Link>, right_edge: Size, mark_count: Size }
 
+pub spec fn Frame.allows(self, columns: [Int], width: Int) -> Bool {
+  is_layout(@links, @mark_count, columns)
+    and @right_edge < columns.size
+    and columns[@right_edge] <= width
+}
+
+pub spec fn Frame.is_for(self, poem: Poem, pins: Pins) -> Bool {
+  @right_edge == pins.mark_count
+    and has_every_fence(poem, @right_edge, @mark_count)
+    and every columns: List<Int> {
+      if columns.size == @mark_count {
+        all_hold(@links, columns)
+          == (all_hold(pins.links, columns) and is_framed(poem, @right_edge, columns))
+      }
+    }
+}
+
 pub fn fence_for(column: Int, right_edge: Size) -> Int { right_edge + 1 + column }
 
 pub fn Frame.of(poem: Poem, pins: Pins) -> Frame {
   require poem.words.size <= pins.mark_count
 
-  claim result.right_edge == pins.mark_count
-  claim has_every_fence(poem, result.right_edge, result.mark_count)
-  claim every columns: List<Int> {
-    if columns.size == result.mark_count {
-      all_hold(result.links, columns)
-        == (all_hold(pins.links, columns) and is_framed(poem, result.right_edge, columns))
-    }
-  }
+  claim result.is_for(poem, pins)
 
   right_edge = pins.mark_count
   mark_count = fence_for(deepest_indent(poem) + 1, right_edge) + 1
@@ -188,22 +198,6 @@ pub fn narrowest(poem: Poem, pins: Pins) -> Layout {
   Layout { columns: columns[..pins.mark_count], width: columns[frame.right_edge] }
 }
 
-// Checks a layout of the frame's marks that unproved code has proposed, and drops the frame's own.
-pub fn approved(poem: Poem, pins: Pins, proposed: [Int], width: Int) -> List<Int> {
-  require poem.words.size <= pins.mark_count
-
-  claim keeps_promises(poem, pins, result, width)
-
-  frame = Frame.of(poem, pins)
-  is_sound = proposed.size == frame.mark_count
-    and proposed.all(column => column >= 0)
-    and proposed[frame.right_edge] <= width
-    and frame.links.all(link => proposed[link.from] + link.distance <= proposed[link.to])
-  if not is_sound { panic("the layout breaks a promise") }
-
-  proposed[..pins.mark_count]
-}
-
 // The rest of this file proves that the frame's links say no more and no less than the promises.
 
 spec fn has_every_fence(poem: Poem, right_edge: Int, mark_count: Int) -> Bool {
@@ -258,7 +252,9 @@ spec fn began_before(poem: Poem, i: Int, column: Int) -> Bool {
   is_first(poem, i) and poem.words[i].column < column
 }
 
-spec fn with_frame(poem: Poem, columns: [Int], width: Int, mark_count: Int) -> [Int] {
+pub spec fn with_frame(poem: Poem, columns: [Int], width: Int, mark_count: Int) -> [Int] {
+  claim columns.is_prefix_of(result)
+
   fences = range_list(0, mark_count - columns.size - 1)
   columns + [width] + fences.map(column => fence_place(poem, columns, column, poem.words.size))
 }
@@ -271,4 +267,32 @@ proof fn promises_fit_frame(poem: Poem, pins: Pins, columns: [Int], width: Int, 
   claim is_layout(pins.links, mark_count, framed)
   claim is_framed(poem, pins.mark_count, framed)
   claim framed[pins.mark_count] == width
+}
+
+// A claim about every List<Int> only covers the lists that code could hold.
+pub spec fn is_storable(columns: [Int]) -> Bool {
+  columns.size <= Size.max_items() and every column in columns { 0 <= column <= Int.max_value() }
+}
+
+// A layout that keeps the promises can be given fences, to make it one of the frame.
+pub proof fn frame_allows(poem: Poem, pins: Pins, frame: Frame, columns: [Int], width: Int) {
+  require frame.is_for(poem, pins), keeps_promises(poem, pins, columns, width)
+  require is_storable(columns), width < Int.max_value(), frame.mark_count <= Size.max_items()
+
+  spec framed = with_frame(poem, columns, width, frame.mark_count)
+  claim is_storable(framed) and frame.allows(framed, width)
+
+  promises_fit_frame(poem, pins, columns, width, frame.mark_count)
+}
+
+pub proof fn frame_keeps_promises(
+  poem: Poem,
+  pins: Pins,
+  frame: Frame,
+  columns: [Int],
+  width: Int,
+) {
+  require frame.is_for(poem, pins), frame.allows(columns, width)
+
+  claim keeps_promises(poem, pins, columns[..pins.mark_count], width)
 }

@@ -14,6 +14,8 @@ type Spring { link: LinkId, size: Int, full_size: Int, is_stuck: Bool = false }
 
 // Each of `even_stairs` has the first words of lines that were evenly stepped.
 pub fn spread(poem: Poem, even_stairs: [List<Size>], edit board: Board) {
+  claim board.is_within(old board)
+
   var gaps = gap_springs(poem, edit board)
 
   // A gap of two columns still reads as a pause, so every gap gets that before any gets more.
@@ -33,6 +35,8 @@ pub fn spread(poem: Poem, even_stairs: [List<Size>], edit board: Board) {
 // Gives a stair equal steps, if any size of step has room. The best is the one that shrinks with
 // the page, then any that's smaller, and then any that's larger.
 fn keep_even(poem: Poem, stair: [Size], poem_width: Int, edit board: Board) {
+  claim board.is_within(old board)
+
   step = poem.words[stair[1]].column - poem.words[stair[0]].column
   best = (step.abs() * min(board.width, poem_width) + poem_width / 2) / poem_width
   sizes = List.filled_by(step.abs(), index => index + 1)
@@ -48,6 +52,8 @@ fn keep_even(poem: Poem, stair: [Size], poem_width: Int, edit board: Board) {
 
 // Opens as far toward `target` as there's room for.
 fn Spring.open_to(edit self, target: Int, edit board: Board) {
+  claim board.is_within(old board)
+
   if @is_stuck { return }
 
   var extra = target - @size
@@ -63,6 +69,8 @@ fn Spring.open_to(edit self, target: Int, edit board: Board) {
 }
 
 fn gap_springs(poem: Poem, edit board: Board) -> List<Spring> {
+  claim board.is_within(old board)
+
   var springs = List<Spring>()
   for index in 0..poem.words.size {
     full_size = poem.gap_before(index)
@@ -77,6 +85,8 @@ fn gap_springs(poem: Poem, edit board: Board) -> List<Spring> {
 
 // There's a spring from the page's left edge to the first indent, and from each indent to the next.
 fn indent_springs(poem: Poem, edit board: Board) -> List<Spring> {
+  claim board.is_within(old board)
+
   var indents = poem.rows().map(row => poem.words[row.first].column).sorted()
   indents.dedup()
 
@@ -98,6 +108,8 @@ fn indent_springs(poem: Poem, edit board: Board) -> List<Spring> {
 
 // Without these, a short line would keep all its spacing, and drift to the right of the others.
 fn right_margin_springs(poem: Poem, edit board: Board) -> List<Spring> {
+  claim board.is_within(old board)
+
   poem_width = poem.width()
   var springs = List<Spring>()
   for row in poem.rows() {

@@ -1,0 +1,236 @@
+// Places the words on a page that the promises fit: first the phrases, then the relationships, and
+// then the spacing.
+import ./board
+import ./fitting
+import ./links
+import ./meaning
+import ./poem
+import ./promises
+import ./spread
+import ./steps
+
+// Whether `other` holds the relationship at `index`, and still holds whatever `columns` does that
+// ranks above it: each phrase, and the relationships that come earlier.
+pub spec fn finds_room(request: fitting.Request, index: Int, columns: [Int], other: [Int]) -> Bool {
+  is_held_by(request, index, other)
+    and keeps_same_phrases(request.poem, columns, other)
+    and keeps_same_relationships(request, index, columns, other)
+}
+
+spec fn keeps_same_phrases(poem: poem.Poem, columns: [Int], other: [Int]) -> Bool {
+  every word in 0..poem.words.size {
+    if meaning.is_joined(poem, meaning.written(poem), word)
+        and meaning.is_joined(poem, columns, word) {
+      meaning.is_joined(poem, other, word)
+    }
+  }
+}
+
+spec fn keeps_same_relationships(
+  request: fitting.Request,
+  count: Int,
+  columns: [Int],
+  other: [Int],
+) -> Bool {
+  every index in 0..count {
+    if is_held_by(request, index, columns) { is_held_by(request, index, other) }
+  }
+}
+
+// Whether the relationship at `index` is neither pinned nor released, and `columns` holds it.
+pub spec fn is_held_by(request: fitting.Request, index: Int, columns: [Int]) -> Bool {
+  0 <= index < request.stances.size
+    and request.stances[index] == :held
+    and links.all_hold(request.reading.relationships[index].links, columns)
+}
+
+// The promises have to fit in `width`.
+pub fn arrange(request: fitting.Request, width: Int) -> List<Int> {
+  proved require request.reading.is_of(request.poem) and width < Int.max_value()
+
+  spec poem = request.poem
+  spec pinned = request.pins()
+  claim promises.keeps_promises(poem, pinned, result, width)
+  claim every other: List<Int> {
+    if promises.keeps_promises(poem, pinned, other, width) {
+      misses_no_room(request, result, other)
+    }
+  }
+
+  frame = promises.Frame.of(request.poem, request.pins())
+  var board = board.Board(frame, width)
+  hold_phrases(request.poem, edit board)
+  spec phrased = board
+  var crowded_out = hold_relationships(request, edit board)
+  spec held = board
+
+  // One long line shouldn't undo a relationship for all the others, so keep what can be kept.
+  // Steps are the exception, since the first few would take all the room.
+  crowded_out.retain(index => request.reading.relationships[index].kind != :steps)
+  for link in request.links_of(crowded_out) {
+    invariant board.is_within(held)
+
+    _ = board.try_hold([link])
+  }
+
+  spread.spread(request.poem, even_stairs(request), edit board)
+  prove held.allows(board.columns) and frame.allows(board.columns, width)
+  proof promises.frame_keeps_promises(poem, pinned, frame, board.columns, width)
+  columns = board.columns[..frame.right_edge]
+  proof ignores_frame(request, columns, board.columns)
+  prove every other: List<Int> {
+    if promises.keeps_promises(poem, pinned, other, width) {
+      misses_no_room(request, columns, other)
+    }
+  } by {
+    if promises.keeps_promises(poem, pinned, other, width) {
+      framed = promises.with_frame(poem, other, width, frame.mark_count)
+      promises.frame_allows(poem, pinned, frame, other, width)
+      ignores_frame(request, other, framed)
+      prove if keeps_same_phrases(poem, columns, other) { phrased.allows(framed) } by {
+        prove keeps_same_phrases(poem, board.columns, framed)
+      }
+
+      prove every index in 0..request.stances.size {
+        if finds_room(request, index, columns, other) { is_held_by(request, index, columns) }
+      } by {
+        prove keeps_same_relationships(request, index, board.columns, framed)
+        prove is_held_by(request, index, framed)
+        prove is_held_by(request, index, board.columns)
+      }
+    }
+  }
+
+  columns
+}
+
+spec fn misses_no_room(request: fitting.Request, columns: [Int], other: [Int]) -> Bool {
+  every index in 0..request.stances.size {
+    if finds_room(request, index, columns, other) { is_held_by(request, index, columns) }
+  }
+}
+
+fn hold_phrases(poem: poem.Poem, edit board: board.Board) {
+  spec was = old board
+  claim board.is_within(was)
+  claim every columns: List<Int> {
+    every other: List<Int> {
+      if board.allows(columns) and was.allows(other) and keeps_same_phrases(poem, columns, other) {
+        board.allows(other)
+      }
+    }
+  }
+
+  for link in phrase_links(poem) {
+    invariant board.is_within(was)
+    invariant every columns: List<Int> {
+      every other: List<Int> {
+        if board.allows(columns)
+            and was.allows(other)
+            and keeps_same_phrases(poem, columns, other) {
+          board.allows(other)
+        }
+      }
+    }
+
+    _ = board.try_hold([link])
+  }
+}
+
+// Tries each held relationship in turn, and returns those that there's no room for.
+fn hold_relationships(request: fitting.Request, edit board: board.Board) -> List<Size> {
+  spec was = old board
+  claim board.is_within(was)
+  claim holds_what_fits(request, request.stances.size, was, board)
+
+  var crowded_out = List<Size>()
+  for index, relationship in request.reading.relationships {
+    invariant board.is_within(was) and holds_what_fits(request, index, was, board)
+    invariant every columns: List<Int> {
+      every other: List<Int> {
+        if board.allows(columns)
+            and was.allows(other)
+            and keeps_same_relationships(request, index, columns, other) {
+          board.allows(other)
+        }
+      }
+    }
+
+    if request.stances[index] == :held and not board.try_hold(relationship.links) {
+      crowded_out.push(index)
+    }
+  }
+
+  crowded_out
+}
+
+// Of the first `count` relationships, `now` holds each that `was` had room for beside the earlier
+// ones.
+spec fn holds_what_fits(
+  request: fitting.Request,
+  count: Int,
+  was: board.Board,
+  now: board.Board,
+) -> Bool {
+  every columns: List<Int> {
+    every other: List<Int> {
+      every index in 0..count {
+        if now.allows(columns)
+            and was.allows(other)
+            and is_held_by(request, index, other)
+            and keeps_same_relationships(request, index, columns, other) {
+          is_held_by(request, index, columns)
+        }
+      }
+    }
+  }
+}
+
+// The frame's own marks make no difference to what's held.
+proof fn ignores_frame(request: fitting.Request, columns: [Int], framed: [Int]) {
+  require request.reading.is_of(request.poem)
+  require columns.size == request.reading.as_written.size, columns.is_prefix_of(framed)
+
+  claim every index in 0..request.stances.size {
+    is_held_by(request, index, columns) == is_held_by(request, index, framed)
+  }
+
+  claim every word in 0..request.poem.words.size {
+    meaning.is_joined(request.poem, columns, word) == meaning.is_joined(request.poem, framed, word)
+  }
+}
+
+fn even_stairs(request: fitting.Request) -> List<List<Size>> {
+  (request.with_stance(:pinned) + request.with_stance(:held))
+    .filter(index => request.reading.relationships[index].kind == :steps)
+    .flat_map(index => steps.even_stairs(request.poem, request.reading.relationships[index]))
+}
+
+// These keep words that had one space between them from being pulled apart.
+pub fn phrase_links(poem: poem.Poem) -> List<links.Link> {
+  claim every link in result { joins_a_phrase(poem, link) }
+  claim every word in 0..poem.words.size {
+    if meaning.is_joined(poem, meaning.written(poem), word) {
+      any link in result { link.from == word }
+    }
+  }
+
+  var links = List<links.Link>()
+  for index in 0..poem.words.size {
+    if not poem.starts_phrase(index) {
+      links.push(links.Link {
+        from: index,
+        to: index - 1,
+        distance: -poem.words[index - 1].width - 1,
+      })
+    }
+  }
+
+  links
+}
+
+spec fn joins_a_phrase(poem: poem.Poem, link: links.Link) -> Bool {
+  meaning.is_joined(poem, meaning.written(poem), link.from)
+    and link.to == link.from - 1
+    and link.distance == -poem.words[link.to].width - 1
+}
