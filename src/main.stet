@@ -59,11 +59,26 @@ fn tell(message: Str) { io.print_error("poemfit: {message}") }
 
 fn read(poem: Poem) { print(report.overview(poem, Reading.of(poem))) }
 
+spec fn is_asked_for(request: Request, options: FitOptions) -> Bool {
+  request.reading.is_of(request.poem)
+    and choices.are_chosen(request.reading, options.pin, options.release, request.stances)
+    and every written in options.align {
+      any found in request.reading.relationships {
+        found.kind == :own and own_alignment.are_pointed_out(request.poem, written, found.words)
+      }
+    }
+}
+
 fn request_for(take poem: Poem, options: FitOptions) -> Request {
-  claim if succeeds { result.reading.is_of(result.poem) }
+  claim if succeeds { result.poem == old poem and is_asked_for(result, options) }
 
   var own = List<List<Size>>()
-  for written in options.align {
+  for count, written in options.align {
+    invariant own.size == count
+    invariant every done in 0..count {
+      own_alignment.are_pointed_out(poem, options.align[done], own[done])
+    }
+
     words = own_alignment.words(poem, written) catch e {
       fail Stop { exit_code: bad_request, message: report.bad_alignment(written, e) }
     }

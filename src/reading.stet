@@ -22,6 +22,9 @@ pub spec fn Reading.is_of(self, poem: Poem) -> Bool {
 // Each item of `own` has the words of an alignment that the poet has pointed out.
 pub fn Reading.of(poem: Poem, own: [List<Size>] = []) -> Reading {
   claim result.is_of(poem)
+  claim every words in own {
+    any found in result.relationships { found.kind == :own and found.words == words }
+  }
 
   var as_written = poem.columns()
   voices_found = voices.find(poem)

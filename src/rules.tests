@@ -295,7 +295,12 @@ test "the poet's own alignments stay exact, whatever else is pinned or released"
     own.push(words)
   }
 
-  reading = Reading.of(poem, own)
+  // The names that `read` gave still mean the same, and each means one thing.
+  (listed, reading) = (Reading.of(poem), Reading.of(poem, own))
+  expect reading.names[own.size..] == listed.names
+  expect reading.relationships[own.size..] == listed.relationships
+  expect Set.of(reading.names).size == reading.relationships.size
+
   (pin, release) = each(("all", "steps"), ("steps", "all"), ("voices", "margin"))
   stances = choices.stances(reading, [pin], [release])
   for words in own {
