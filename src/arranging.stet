@@ -1,33 +1,32 @@
 // Places the words on a page that the promises fit: first the phrases, then the relationships, and
 // then the spacing.
-import ./board
-import ./fitting
-import ./links
-import ./meaning
-import ./poem
-import ./promises
+import ./board { Board }
+import ./fitting { Request }
+import ./links { Link, all_hold }
+import ./meaning { is_joined, written }
+import ./poem { Poem }
+import ./promises { Frame, keeps_promises, with_frame }
 import ./spread
 import ./steps
 
 // Whether `other` holds the relationship at `index`, and still holds whatever `columns` does that
 // ranks above it: each phrase, and the relationships that come earlier.
-pub spec fn finds_room(request: fitting.Request, index: Int, columns: [Int], other: [Int]) -> Bool {
+pub spec fn finds_room(request: Request, index: Int, columns: [Int], other: [Int]) -> Bool {
   is_held_by(request, index, other)
     and keeps_same_phrases(request.poem, columns, other)
     and keeps_same_relationships(request, index, columns, other)
 }
 
-spec fn keeps_same_phrases(poem: poem.Poem, columns: [Int], other: [Int]) -> Bool {
+spec fn keeps_same_phrases(poem: Poem, columns: [Int], other: [Int]) -> Bool {
   every word in 0..poem.words.size {
-    if meaning.is_joined(poem, meaning.written(poem), word)
-        and meaning.is_joined(poem, columns, word) {
-      meaning.is_joined(poem, other, word)
+    if is_joined(poem, written(poem), word) and is_joined(poem, columns, word) {
+      is_joined(poem, other, word)
     }
   }
 }
 
 spec fn keeps_same_relationships(
-  request: fitting.Request,
+  request: Request,
   count: Int,
   columns: [Int],
   other: [Int],
@@ -38,27 +37,25 @@ spec fn keeps_same_relationships(
 }
 
 // Whether the relationship at `index` is neither pinned nor released, and `columns` holds it.
-pub spec fn is_held_by(request: fitting.Request, index: Int, columns: [Int]) -> Bool {
+pub spec fn is_held_by(request: Request, index: Int, columns: [Int]) -> Bool {
   0 <= index < request.stances.size
     and request.stances[index] == :held
-    and links.all_hold(request.reading.relationships[index].links, columns)
+    and all_hold(request.reading.relationships[index].links, columns)
 }
 
 // The promises have to fit in `width`.
-pub fn arrange(request: fitting.Request, width: Int) -> List<Int> {
+pub fn arrange(request: Request, width: Int) -> List<Int> {
   proved require request.reading.is_of(request.poem) and width < Int.max_value()
 
   spec poem = request.poem
   spec pinned = request.pins()
-  claim promises.keeps_promises(poem, pinned, result, width)
+  claim keeps_promises(poem, pinned, result, width)
   claim every other: List<Int> {
-    if promises.keeps_promises(poem, pinned, other, width) {
-      misses_no_room(request, result, other)
-    }
+    if keeps_promises(poem, pinned, other, width) { misses_no_room(request, result, other) }
   }
 
-  frame = promises.Frame.of(request.poem, request.pins())
-  var board = board.Board(frame, width)
+  frame = Frame.of(request.poem, request.pins())
+  var board = Board(frame, width)
   hold_phrases(request.poem, edit board)
   spec phrased = board
   var crowded_out = hold_relationships(request, edit board)
@@ -79,12 +76,10 @@ pub fn arrange(request: fitting.Request, width: Int) -> List<Int> {
   columns = board.columns[..frame.right_edge]
   proof ignores_frame(request, columns, board.columns)
   prove every other: List<Int> {
-    if promises.keeps_promises(poem, pinned, other, width) {
-      misses_no_room(request, columns, other)
-    }
+    if keeps_promises(poem, pinned, other, width) { misses_no_room(request, columns, other) }
   } by {
-    if promises.keeps_promises(poem, pinned, other, width) {
-      framed = promises.with_frame(poem, other, width, frame.mark_count)
+    if keeps_promises(poem, pinned, other, width) {
+      framed = with_frame(poem, other, width, frame.mark_count)
       promises.frame_allows(poem, pinned, frame, other, width)
       ignores_frame(request, other, framed)
       prove if keeps_same_phrases(poem, columns, other) { phrased.allows(framed) } by {
@@ -104,13 +99,13 @@ pub fn arrange(request: fitting.Request, width: Int) -> List<Int> {
   columns
 }
 
-spec fn misses_no_room(request: fitting.Request, columns: [Int], other: [Int]) -> Bool {
+spec fn misses_no_room(request: Request, columns: [Int], other: [Int]) -> Bool {
   every index in 0..request.stances.size {
     if finds_room(request, index, columns, other) { is_held_by(request, index, columns) }
   }
 }
 
-fn hold_phrases(poem: poem.Poem, edit board: board.Board) {
+fn hold_phrases(poem: Poem, edit board: Board) {
   spec was = old board
   claim board.is_within(was)
   claim every columns: List<Int> {
@@ -138,7 +133,7 @@ fn hold_phrases(poem: poem.Poem, edit board: board.Board) {
 }
 
 // Tries each held relationship in turn, and returns those that there's no room for.
-fn hold_relationships(request: fitting.Request, edit board: board.Board) -> List<Size> {
+fn hold_relationships(request: Request, edit board: Board) -> List<Size> {
   spec was = old board
   claim board.is_within(was)
   claim holds_what_fits(request, request.stances.size, was, board)
@@ -166,12 +161,7 @@ fn hold_relationships(request: fitting.Request, edit board: board.Board) -> List
 
 // Of the first `count` relationships, `now` holds each that `was` had room for beside the earlier
 // ones.
-spec fn holds_what_fits(
-  request: fitting.Request,
-  count: Int,
-  was: board.Board,
-  now: board.Board,
-) -> Bool {
+spec fn holds_what_fits(request: Request, count: Int, was: Board, now: Board) -> Bool {
   every columns: List<Int> {
     every other: List<Int> {
       every index in 0..count {
@@ -187,7 +177,7 @@ spec fn holds_what_fits(
 }
 
 // The frame's own marks make no difference to what's held.
-proof fn ignores_frame(request: fitting.Request, columns: [Int], framed: [Int]) {
+proof fn ignores_frame(request: Request, columns: [Int], framed: [Int]) {
   require request.reading.is_of(request.poem)
   require columns.size == request.reading.as_written.size, columns.is_prefix_of(framed)
 
@@ -196,41 +186,37 @@ proof fn ignores_frame(request: fitting.Request, columns: [Int], framed: [Int]) 
   }
 
   claim every word in 0..request.poem.words.size {
-    meaning.is_joined(request.poem, columns, word) == meaning.is_joined(request.poem, framed, word)
+    is_joined(request.poem, columns, word) == is_joined(request.poem, framed, word)
   }
 }
 
-fn even_stairs(request: fitting.Request) -> List<List<Size>> {
+fn even_stairs(request: Request) -> List<List<Size>> {
   (request.with_stance(:pinned) + request.with_stance(:held))
     .filter(index => request.reading.relationships[index].kind == :steps)
     .flat_map(index => steps.even_stairs(request.poem, request.reading.relationships[index]))
 }
 
 // These keep words that had one space between them from being pulled apart.
-pub fn phrase_links(poem: poem.Poem) -> List<links.Link> {
+pub fn phrase_links(poem: Poem) -> List<Link> {
   claim every link in result { joins_a_phrase(poem, link) }
   claim every word in 0..poem.words.size {
-    if meaning.is_joined(poem, meaning.written(poem), word) {
+    if is_joined(poem, written(poem), word) {
       any link in result { link.from == word }
     }
   }
 
-  var links = List<links.Link>()
+  var links = List<Link>()
   for index in 0..poem.words.size {
     if not poem.starts_phrase(index) {
-      links.push(links.Link {
-        from: index,
-        to: index - 1,
-        distance: -poem.words[index - 1].width - 1,
-      })
+      links.push(Link { from: index, to: index - 1, distance: -poem.words[index - 1].width - 1 })
     }
   }
 
   links
 }
 
-spec fn joins_a_phrase(poem: poem.Poem, link: links.Link) -> Bool {
-  meaning.is_joined(poem, meaning.written(poem), link.from)
+spec fn joins_a_phrase(poem: Poem, link: Link) -> Bool {
+  is_joined(poem, written(poem), link.from)
     and link.to == link.from - 1
     and link.distance == -poem.words[link.to].width - 1
 }
