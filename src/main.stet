@@ -4,7 +4,7 @@ import io
 import ./choices
 import ./fitting { Request }
 import ./own_alignment
-import ./poem { Poem }
+import ./poem { Poem, page_text }
 import ./reading { Reading }
 import ./report
 
@@ -49,6 +49,8 @@ fn load(file: cli.File?) -> Poem {
 }
 
 fn print(text: Str) {
+  claim if succeeds { io.printed() == text.bytes }
+
   io.with_stdout(add => add(text)) catch e {
     fail Stop { exit_code: output_lost, message: "the output is incomplete: {e.text()}" }
   }
@@ -95,6 +97,24 @@ fn request_for(take poem: Poem, options: FitOptions) -> Request {
 }
 
 fn fit(take poem: Poem, options: FitOptions) {
+  // The poem that's fitted is the poet's, with the poet's choices and width.
+  claim before fitting.fit(asked, width) {
+    asked.poem == old poem and is_asked_for(asked, options) and width == options.width
+  }
+
+  // A refused poem isn't printed, even in part.
+  claim before print(_) { last fitting.fit returned :fitted(_, _) }
+
+  // What's printed is its words at the fitted columns, and if anything gave way, the poet is told.
+  claim if succeeds {
+    any fitting.fit(asked, _) returned :fitted(columns, gave_way) {
+      io.printed() == page_text(asked.poem, columns, asked.poem.line_count)
+        and (gave_way.size == 0 or any report.gave_way(_, _, named) returned message {
+          named == gave_way and tell(message) called
+        })
+    }
+  }
+
   request = request_for(poem, options)
   match fitting.fit(request, options.width) {
     :fitted(columns, gave_way) => {
