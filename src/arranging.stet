@@ -3,7 +3,7 @@
 import ./board { Board }
 import ./fitting { Request }
 import ./links { Link, all_hold }
-import ./meaning { is_joined, written }
+import ./meaning { is_joined, keeps_phrases, written }
 import ./poem { Poem }
 import ./promises { Frame, keeps_promises, with_frame }
 import ./spread
@@ -54,6 +54,12 @@ pub fn arrange(request: Request, width: Int) -> List<Int> {
     if keeps_promises(poem, pinned, other, width) { misses_no_room(request, result, other) }
   }
 
+  claim every other: List<Int> {
+    if keeps_promises(poem, pinned, other, width) and keeps_phrases(poem, other) {
+      keeps_phrases(poem, result)
+    }
+  }
+
   frame = Frame.of(request.poem, request.pins())
   var board = Board(frame, width)
   hold_phrases(request.poem, edit board)
@@ -96,6 +102,18 @@ pub fn arrange(request: Request, width: Int) -> List<Int> {
     }
   }
 
+  prove every other: List<Int> {
+    if keeps_promises(poem, pinned, other, width) and keeps_phrases(poem, other) {
+      keeps_phrases(poem, columns)
+    }
+  } by {
+    framed = with_frame(poem, other, width, frame.mark_count)
+    promises.frame_allows(poem, pinned, frame, other, width)
+    ignores_frame(request, other, framed)
+    prove keeps_phrases(poem, framed)
+    prove keeps_phrases(poem, board.columns)
+  }
+
   columns
 }
 
@@ -116,7 +134,24 @@ fn hold_phrases(poem: Poem, edit board: Board) {
     }
   }
 
-  for link in phrase_links(poem) {
+  claim every columns: List<Int> {
+    every other: List<Int> {
+      if board.allows(columns) and was.allows(other) and keeps_phrases(poem, other) {
+        keeps_phrases(poem, columns)
+      }
+    }
+  }
+
+  joins = phrase_links(poem)
+  for count, link in joins {
+    invariant every columns: List<Int> {
+      every other: List<Int> {
+        if board.allows(columns) and was.allows(other) and keeps_phrases(poem, other) {
+          all_hold(joins[..count], columns)
+        }
+      }
+    }
+
     invariant board.is_within(was)
     invariant every columns: List<Int> {
       every other: List<Int> {

@@ -113,6 +113,13 @@ pub fn fit(request: Request, width: Int) -> Outcome {
     }
   }
 
+  // Phrases are only pulled apart if there's no way to keep them all whole.
+  claim every other: List<Int> {
+    if keeps_phrases(poem, other) and keeps_promises(poem, pinned, other, width) {
+      result is :fitted(columns, _) and keeps_phrases(poem, columns)
+    }
+  }
+
   // A poem is refused only if no layout fits, and none fits a page narrower than the one it's
   // given.
   claim if result is :too_wide(least) {
