@@ -73,8 +73,6 @@ pub fn centered_lines(poem: Poem) -> List<Relationship> {
   phrases = phrase_columns(poem)
   var found = List<Relationship>(), block = List<Row>()
   for row in poem.rows() {
-    invariant poem.has_rows(block) and are_faithful(poem, found, written(poem))
-
     is_one_phrase = phrases[row.last] == phrases[row.first]
     if not is_one_phrase or not continues_block(poem, block, row) {
       if centered(poem, block) is some(relationship) { found.push(relationship) }

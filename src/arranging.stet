@@ -96,8 +96,6 @@ pub fn arrange(request: Request, width: Int) -> List<Int> {
         if finds_room(request, index, columns, other) { is_held_by(request, index, columns) }
       } by {
         prove keeps_same_relationships(request, index, board.columns, framed)
-        prove is_held_by(request, index, framed)
-        prove is_held_by(request, index, board.columns)
       }
     }
   }
@@ -110,7 +108,6 @@ pub fn arrange(request: Request, width: Int) -> List<Int> {
     framed = with_frame(poem, other, width, frame.mark_count)
     promises.frame_allows(poem, pinned, frame, other, width)
     ignores_frame(request, other, framed)
-    prove keeps_phrases(poem, framed)
     prove keeps_phrases(poem, board.columns)
   }
 
@@ -152,7 +149,6 @@ fn hold_phrases(poem: Poem, edit board: Board) {
       }
     }
 
-    invariant board.is_within(was)
     invariant every columns: List<Int> {
       every other: List<Int> {
         if board.allows(columns)

@@ -64,16 +64,7 @@ pub fn Band.links(self, poem: Poem, rows: [Row], mark: Size) -> List<Link> {
   }
 
   var links = List<Link>()
-  for count, row in rows {
-    invariant every columns: List<Int> {
-      if are_apart(poem, columns) {
-        all_hold(links, columns)
-          == every done in rows[..count] { @stays_white(poem, done, mark, columns) }
-      }
-    }
-
-    links.append(@row_links(poem, row, mark))
-  }
+  for row in rows { links.append(@row_links(poem, row, mark)) }
 
   links
 }

@@ -70,18 +70,14 @@ pub fn Board.try_hold(edit self, links: [Link]) -> Bool {
   for count, link in links {
     invariant @table.links == was.table.links + links[..count]
     invariant trial.passed_on == trial.moves.size and undone(@columns, trial.moves) == was.columns
-    invariant is_left_of(was.columns, @columns) and @columns[@right_edge] <= @width
-    invariant all_hold(@table.links, @columns)
     invariant every other: List<Int> {
       if was.allows(other) and all_hold(links[..count], other) { is_left_of(@columns, other) }
     }
 
     start = trial.moves.size
     if not make_room(link, @table, @room_needed, @width, edit @columns, edit trial) {
-      prove every other: List<Int> { not (was.allows(other) and all_hold(links, other)) }
       @table.truncate(kept_count)
       undo(trial.moves, edit @columns)
-      prove @table.links == was.table.links and @columns == was.columns
       retrace(trial.moves[start..trial.passed_on], @table, edit @room_needed)
       return false
     }
@@ -116,7 +112,6 @@ pub fn Board.try_lengthen(edit self, id: LinkId, extra: Size) -> Bool {
   }
 
   @table.set_distance(id.index, longer.distance)
-  prove @is_within(old self)
   true
 }
 

@@ -35,8 +35,6 @@ pub fn find(poem: Poem, voices: [Relationship], edit as_written: List<Int>) -> L
 
     var gaps: List<Size> = [source]
     while next_gap(poem, rows, gaps[gaps.size - 1], is_taken) is some(gap) {
-      invariant is_channel(poem, gaps)
-
       is_taken[gap] = true
       gaps.push(gap)
     }

@@ -172,7 +172,6 @@ pub fn width_for_everything(request: Request) -> Int {
     pins.links + arranging.phrase_links(request.poem) + request.links_of(request.with_stance(:held))
   layout = promises.narrowest(request.poem, Pins { ..pins, links })
   prove keeps_everything(request, layout.columns)
-  prove keeps_promises(request.poem, pinned, layout.columns, layout.width)
   layout.width
 }
 

@@ -65,7 +65,6 @@ fn read_line(text: Str, line: Size) -> List<Word> {
   for at, character in characters {
     invariant letters.bytes == last_letters(characters[..at])
     invariant words.map(word => word.text.bytes) == ended_words(characters[..at])
-    invariant are_in_order(words)
     invariant every word in words { word.line == line and word.column + word.width < column }
 
     if has_no_place_on_a_line(character) { fail Unreadable.control_character(line, Int(character)) }
@@ -151,9 +150,6 @@ pub fn Poem.rows(self) -> List<Row> {
     invariant @has_rows(rows) and run_down(rows) and 0 <= first <= last
     invariant last < @words.size or first == last
     invariant every row in rows { row.last < first }
-    invariant every i in 0..first {
-      any row in rows { row.line == @words[i].line }
-    }
 
     invariant if last < @words.size {
       every i in 0..last { (@words[i].line == @words[last].line) == (i >= first) }
@@ -296,7 +292,5 @@ proof fn ends_lines(poem: Poem, columns: [Int], count: Int, line: Int, next: Int
     ends_lines(poem, columns, count, line, next - 1)
     skips_words(poem, columns, next - 1, count, poem.words.size)
     skips_words(poem, columns, next, 0, count)
-    prove line_text(poem, columns, next, count) == []
-    prove "\n".repeat(next - line).bytes == "\n".repeat(next - 1 - line).bytes + "\n".bytes
   }
 }

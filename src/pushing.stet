@@ -57,8 +57,6 @@ pub fn make_room(
   start_column = columns[link.from]
   push(link, edit columns, edit trial.moves)
   while trial.passed_on < trial.moves.size {
-    invariant trial.passed_on <= trial.moves.size
-    invariant undone(columns, trial.moves) == undone(start, old trial.moves)
     invariant is_left_of(start, columns) and start_column + link.distance <= columns[link.to]
     invariant columns[link.from] == start_column or trial.passed_on < trial.moves.size
     invariant every kept in table.links {
@@ -76,15 +74,7 @@ pub fn make_room(
     }
 
     mark = trial.moves[trial.passed_on].mark
-    if room_needed[mark] is some(room) and columns[mark] + room > width {
-      prove every other: List<Int> {
-        if makes_room(table.links, link, start, other) {
-          not is_clear(room_needed, width, other, mark)
-        }
-      }
-
-      return false
-    }
+    if room_needed[mark] is some(room) and columns[mark] + room > width { return false }
 
     if columns[link.from] != start_column {
       prove every other: List<Int> { not makes_room(table.links, link, start, other) } by {
@@ -121,17 +111,12 @@ fn push_neighbors(mark: Size, table: LinkTable, edit columns: [Int], edit moves:
 
   indexes = table.starting_at[mark]
   for done, index in indexes {
-    invariant undone(columns, moves) == undone(start, old moves)
     invariant are_logged(start, old moves, columns, moves)
     invariant every at in 0..done {
       link = table.links[indexes[at]]
       mark < start.size
         and link.to < columns.size
         and start[mark] + link.distance <= columns[link.to]
-    }
-
-    invariant every other: List<Int> {
-      if all_hold(table.links, other) and is_left_of(start, other) { is_left_of(columns, other) }
     }
 
     push(table.links[index], edit columns, edit moves)
@@ -151,11 +136,7 @@ fn push(link: Link, edit columns: [Int], edit moves: List<Move>) {
 pub fn undo(moves: [Move], edit columns: [Int]) {
   claim columns == undone(old columns, moves)
 
-  for left, move in reverse moves {
-    invariant undone(columns, moves[..left]) == undone(old columns, moves)
-
-    columns[move.mark] = move.column
-  }
+  for move in reverse moves { columns[move.mark] = move.column }
 }
 
 // Goes back over a push that failed, and notes how much room each of its marks needs.

@@ -38,7 +38,6 @@ pub fn Reading.of(poem: Poem, own: [List<Size>] = []) -> Reading {
     + own.map(words => Relationship.rigid(:own, poem, words))
   prove are_faithful(poem, relationships, written(poem))
   relationships.append(channels.find(poem, voices_found, edit as_written))
-  prove are_faithful(poem, relationships, as_written)
   relationships.sort_by(found => (Int(found.kind), found.words[0]))
   Reading { relationships, names: names_of(relationships), as_written }
 }

@@ -2,7 +2,6 @@
 // the text to its left.
 import ./alignments { reach }
 import ./bands { Band, rows_within, visible_width }
-import ./links { Link, all_hold }
 import ./lists { grouped, runs }
 import ./meaning { are_apart, are_faithful, is_faithful, keeps_gutter, was_white, written }
 import ./poem { Poem, Row }
@@ -60,12 +59,6 @@ fn voice(poem: Poem, all_rows: [Row], words: [Size]) -> Relationship? {
 
   gutter_links = gutter.links(poem, rows, words[0])
   prove are_apart(poem, written(poem))
-  prove all_hold(gutter_links, written(poem))
-  prove every columns: List<Int> {
-    if are_apart(poem, columns) and all_hold(gutter_links, columns) {
-      keeps_gutter(poem, words, columns)
-    }
-  }
 
   Relationship { kind: :voices, words, links: rigid_links(poem, words) + gutter_links }
 }

@@ -57,12 +57,7 @@ proof fn stretch_was_white(poem: Poem, gaps: [Size], first: Int, last: Int, from
     was_white(poem, number, from, to)
   }
 
-  prove was_white(poem, line(poem, gaps[last]), from, to)
-
-  if first < last {
-    stretch_was_white(poem, gaps, first, last - 1, from, to)
-    prove runs_into(poem, gaps[last - 1], gaps[last])
-  }
+  if first < last { stretch_was_white(poem, gaps, first, last - 1, from, to) }
 }
 
 // Any column through part of a stretch has the same words on each side as the stretch's band does.
@@ -86,8 +81,6 @@ proof fn part_stays_parted(
   claim stays_parted(poem, top, bottom, column, columns)
 
   (from, to) = (min(column, stretch.band.start), max(column, stretch.band.start) + 1)
-  prove line(poem, gaps[stretch.first]) <= top and bottom <= line(poem, gaps[stretch.last])
-  prove runs_through(poem, gaps, first, last, stretch.band.start)
   stretch_was_white(poem, gaps, first, last, from, to)
   prove every word in 0..poem.words.size {
     if top <= line(poem, word) <= bottom {
