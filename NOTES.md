@@ -16,12 +16,15 @@
    works, and no narrower one does.
 6. Unless I release it, no relationship is lost without my being told.
 7. A poem that already fits keeps its spacing.
+8. A relationship gives way only if there's no room for it beside what ranks higher, and nothing
+   gives way at the width that I'm then told of.
 
 ## Other rules
 ### Reading the text
 - Widths are a terminal's columns, so a Chinese character takes two and a combining accent none.
 - A tab goes to the next multiple of 8. Any other white space, even a no-break space, separates
   words. All of it is written as plain spaces.
+- A word that takes no columns, such as a lone zero-width space, is still a word.
 - Blank lines are kept. Spaces at the end of a line are dropped, and every line ends with LF.
 - Text that isn't UTF-8, or has a control character or a Unicode line separator, is refused.
 
@@ -43,6 +46,8 @@
 
 ### Fitting
 - A phrase is only pulled apart if a pin leaves no other way to fit. That isn't reported.
+- Every straight stretch of a winding channel stays straight, even where two overlap. One that can't
+  be made longer keeps two columns, if it had them.
 - A gap may grow, if that's what holds a relationship.
 - Within a kind, the relationship that begins higher in the poem gets room first.
 - When a relationship gives way, as much of it as fits is kept, unless it's steps.

@@ -77,24 +77,45 @@ The exit code is 0 if the poem was printed, 1 if it's too wide, 2 for a wrong op
 can't be read, and 3 if output was lost.
 
 ## What's proved, and what's tested
-The proofs are about the columns that are chosen for the words, given the words and relationships
-that were read.
+The proofs cover every run of `fit` that doesn't crash. They take the columns that were measured for
+the words, and the relationships that were found, as given.
 
-- **Proved:** a poem is refused only if no placing of its words fits the page, keeps the pins, keeps
-  each line's words in order and apart, and keeps each line right of those that it began right of.
-  Such a placing exists at the width that the refusal gives, and at no narrower one.
-- **Checked on every run:** a fitted poem meets those same conditions. The check is proved to imply
-  them, and the command would crash before it printed a poem that failed it.
-- **Proved:** the relationships that are said to have given way are exactly the held ones whose
-  conditions the columns don't meet.
-- **Proved:** an alignment's conditions are met just when its words all move by the same amount.
-  Giving each alignment the right words, and the conditions for steps, channels and a voice's gutter,
-  are only tested.
-- **Only tested,** on examples and on random poems at every width: reading the text and writing it
-  with every word unchanged on its line, finding relationships, choosing which gives way, sharing
-  out the space, leaving a poem that fits as it was, the options, the messages, and that the command
-  doesn't crash.
+**Proved**
+- The words that are read from a line are just those that white space divides it into. What's printed
+  is those words, unchanged and in order on their lines, with the spaces that bring each to its
+  fitted column. A refused poem isn't printed at all.
+- Those columns fit the page, keep each line's words apart, and keep each line right of those that it
+  began right of.
+- `--pin` and `--release` apply as described above, and a name is refused just when it's unknown or
+  given to both. An `--align` that's accepted has just the words that cover its column on its lines,
+  and is pinned unless it's released by its name or as `own`.
+- Each relationship that's pinned, or is held and doesn't give way, keeps what the table above says.
+  src/meaning.stet has the exact terms.
+- The relationships that give way are exactly the held ones whose conditions aren't met, and a
+  message is written whenever there are any.
+- One gives way only if no placing of the words has room for it, beside the pins, the phrases that
+  stayed whole and the earlier relationships that were held. Nothing gives way at the width that's
+  worked out for that message, or at any wider one. Phrases stay whole if they all can.
+- A poem that already fits keeps each word in its column, and nothing gives way.
+- A poem is refused only if no placing of its words fits the page, meets the pins' conditions, and
+  keeps words apart and lines in order. Such a placing exists at the width that's worked out for the
+  refusal, and at no narrower one.
 
+A relationship's *conditions* are the distances that the program keeps for it. They're proved to be
+enough to keep it. That they ask no more than they should is proved for rigid alignments (`margin`,
+`align`, `ends` and `--align`) and for steps, and only tested for voices, centers and channels.
+
+**Only tested,** on examples, and for the most part on random poems at every width too. Those have
+tabs, wide characters, accents, winding channels and `--align`s.
+- Measuring columns, which relies on the Unicode library.
+- Which texts and which `--align`s are refused.
+- Finding relationships, naming them and putting them in order, and all of `read`.
+- That a straight channel stays two columns wide, what's left of a relationship that gave way,
+  keeping stairs even, and sharing out the space.
+- Which lines and pins a refusal blames, the text of every message, and the exit codes.
+- That the command doesn't crash.
+
+## Speed
 Most poems of 10,000 lines take under half a second. Time grows with the square of the length where
 thousands of steps have to give way, or one line has thousands of gaps. A poem of 10,000 dropped
 lines with eight words each took about 4 seconds.

@@ -15,8 +15,7 @@ import ./relationship { Relationship }
 const least_gaps = 3
 
 // Each straight stretch of a channel takes a new mark as its guide, whose column is added to
-// `as_written`.
-// The gaps before a voice are its gutter, and no part of a channel.
+// `as_written`. The gaps before a voice are its gutter, and no part of a channel.
 pub fn find(poem: Poem, voices: [Relationship], edit as_written: List<Int>) -> List<Relationship> {
   proved require has_words_as_written(poem, as_written)
 
