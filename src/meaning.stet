@@ -18,9 +18,20 @@ pub spec fn is_kept(poem: Poem, relationship: Relationship, columns: [Int]) -> B
 
 // Its links hold in `as_written`, and wherever they hold, it's kept.
 pub spec fn is_faithful(poem: Poem, relationship: Relationship, as_written: [Int]) -> Bool {
-  all_hold(relationship.links, as_written) and every columns: List<Int> {
-    if are_apart(poem, columns) and all_hold(relationship.links, columns) {
-      is_kept(poem, relationship, columns)
+  all_hold(relationship.links, as_written)
+    and asks_no_more(poem, relationship)
+    and every columns: List<Int> {
+      if are_apart(poem, columns) and all_hold(relationship.links, columns) {
+        is_kept(poem, relationship, columns)
+      }
+    }
+}
+
+// Wherever it's kept, its links hold. This leaves out voices, centers and channels.
+spec fn asks_no_more(poem: Poem, relationship: Relationship) -> Bool {
+  relationship.kind is :voices | :center | :channel or every columns: List<Int> {
+    if are_apart(poem, columns) and is_kept(poem, relationship, columns) {
+      all_hold(relationship.links, columns)
     }
   }
 }

@@ -28,7 +28,7 @@ pub fn rigid_links(poem: Poem, words: [Size]) -> List<Link> {
   }
 
   claim every columns: List<Int> {
-    if (every word in words { word < columns.size }) {
+    if poem.words.size <= columns.size or (every word in words { word < columns.size }) {
       (every link in result { holds(link, columns) }) == move_as_one(poem, words, columns)
     }
   }
