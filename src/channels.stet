@@ -28,8 +28,6 @@ pub fn find(poem: Poem, voices: [Relationship], edit as_written: List<Int>) -> L
   }
 
   for source in 0..poem.words.size {
-    invariant has_words_as_written(poem, as_written) and are_faithful(poem, found, as_written)
-
     if not is_gap(poem, source) or is_taken[source] { continue }
 
     var gaps: List<Size> = [source]

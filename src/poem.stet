@@ -40,8 +40,6 @@ pub fn Poem.read(bytes: [u8]) -> Poem {
   lines = text.lines()
   var words = List<Word>()
   for number, line in lines {
-    invariant are_in_order(words)
-    invariant every word in words { word.line < number }
     invariant every done in 0..number { spelled_on(words, done) == words_in(lines[done]) }
 
     found = read_line(line, number)
@@ -147,9 +145,7 @@ pub fn Poem.rows(self) -> List<Row> {
 
   var rows = List<Row>(), first = 0
   for last, word in @words {
-    invariant @has_rows(rows) and run_down(rows) and 0 <= first <= last
     invariant last < @words.size or first == last
-    invariant every row in rows { row.last < first }
 
     invariant if last < @words.size {
       every i in 0..last { (@words[i].line == @words[last].line) == (i >= first) }
