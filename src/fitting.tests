@@ -116,6 +116,16 @@ test "straight stretches that overlap each stay straight" {
   expect fitted(text, 11, pin: "channel-1", release: "align-1") == "needs 12"
 }
 
+test "a line begins at its first word, and not at an invisible character in its indent" {
+  text = "rain\n    falls on the roof\n\u{200b}        and then it is gone\n"
+  expect fitted(text, 21, release: "steps-1") == "rain\n falls on the roof\n  and then it is gone\n"
+  expect fitted(text, 20) == "needs 21"
+}
+
+test "an invisible character needs no room, on a blank line or after the last word" {
+  expect fitted("  rain\n\u{200b}\n  snow \u{200b}\n", 4) == "rain\n\nsnow\n"
+}
+
 test "a word that takes no columns can stand on a channel's left bank" {
   text = "a \u{200b}    x\nbb     y\nc    z\n"
   expect fitted(text, 8) == text and fitted(text, 8, pin: "margin-1 channel-1") == text
