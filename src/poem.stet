@@ -27,7 +27,7 @@ spec fn is_before(word: Word, other: Word) -> Bool {
 pub type Unreadable = not_utf8 | control_character(line: Int, code: Int)
 
 pub fn Poem.read(bytes: [u8]) -> Poem {
-  // Each line has the words that white space divides it into, and no others.
+  // Each line has the words that white space divides it into, and none that can't be seen.
   claim if succeeds {
     bytes.utf8() is some(source)
       and result.line_count == source.lines().size
@@ -200,14 +200,23 @@ pub fn Poem.write(self, columns: [Int]) -> Text {
   text + "\n".repeat(@line_count - line)
 }
 
-// The runs of characters that aren't white space.
+// The runs of characters that aren't white space, and aren't all invisible.
 spec fn words_in(text: Str) -> List<List<u8>> { ended_words(text.chars.remaining() + [' ']) }
 
 spec fn ended_words(characters: [Char]) -> List<List<u8>> {
   last = characters.last() else return []
   before = characters[..characters.size - 1]
-  ends_word = last.is_space() and last_letters(before).size > 0
+  ends_word = last.is_space() and ends_in_a_word(before)
   if ends_word { ended_words(before) + [last_letters(before)] } else { ended_words(before) }
+}
+
+// Whether anything can be seen after the last white space.
+spec fn ends_in_a_word(characters: [Char]) -> Bool {
+  last = characters.last() else return false
+  if last.is_space() { return false }
+  unicode.char_width(last) > 0
+    or not unicode.is_default_ignorable(last)
+    or ends_in_a_word(characters[..characters.size - 1])
 }
 
 // What follows the last white space.

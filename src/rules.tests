@@ -37,14 +37,23 @@ const unusual_words = Map.of_pairs([
   ("cafe\u{301}", 4),
   ("\u{301}a", 1),
   ("\u{1f469}\u{200d}\u{2695}\u{fe0f}", 2),  // a nurse, as one emoji
-  ("\u{200b}", 0),
   ("\u{301}", 0),
 ])
+
+// These can't be seen, so they aren't words.
+const invisible: List<Text> = [
+  "\u{200b}",
+  "\u{200c}\u{200d}",
+  "\u{200e}",
+  "\u{2060}",
+  "\u{fe0f}",
+  "\u{200b}\u{feff}",
+]
 
 const spaces: List<Text> = [" ", " ", "  ", "   ", "\t", "\u{a0}", "\u{2003}", "\u{3000}"]
 
 fn random_unusual_poem(edit rng: random.Rng) -> Text {
-  words = unusual_words.keys() + ["a", "long"]
+  words = unusual_words.keys() + ["a", "long", invisible[rng.below(invisible.size)]]
   var text = ""
   for _ in 0..rng.below(7) {
     for count in 0..rng.below(4) {
@@ -89,6 +98,8 @@ fn spots(text: Str) -> List<Spot> {
         word.push_char(character)
         continue
       }
+
+      if invisible.has(word) { word.clear() }
 
       if not word.is_empty() {
         end = start + (unusual_words.get(word) else word.size)
