@@ -24,7 +24,8 @@
 - Widths are a terminal's columns, so a Chinese character takes two and a combining accent none.
 - A tab goes to the next multiple of 8. Any other white space, even a no-break space, separates
   words. All of it is written as plain spaces.
-- A word that takes no columns, such as a lone zero-width space, is still a word.
+- An invisible character, such as a zero-width space, is kept if it's part of a word. On its own it
+  isn't a word, and is dropped. A lone accent is a word, though it takes no columns.
 - Blank lines are kept. Spaces at the end of a line are dropped, and every line ends with LF.
 - Text that isn't UTF-8, or has a control character or a Unicode line separator, is refused.
 

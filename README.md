@@ -81,9 +81,9 @@ The proofs cover every run of `fit` that doesn't crash. They take the columns th
 the words, and the relationships that were found, as given.
 
 **Proved**
-- The words that are read from a line are just those that white space divides it into. What's
-  printed is those words, unchanged and in order on their lines, with the spaces that bring each to
-  its fitted column. A refused poem isn't printed at all.
+- The words that are read from a line are just those that white space divides it into, less any that
+  are all invisible. What's printed is those words, unchanged and in order on their lines, with the
+  spaces that bring each to its fitted column. A refused poem isn't printed at all.
 - Those columns fit the page, keep each line's words apart, and keep each line right of those that
   it began right of.
 - `--pin` and `--release` apply as described above, and a name is refused just when it's unknown or

@@ -127,7 +127,7 @@ test "an invisible character needs no room, on a blank line or after the last wo
 }
 
 test "a word that takes no columns can stand on a channel's left bank" {
-  text = "a \u{200b}    x\nbb     y\nc    z\n"
+  text = "a \u{301}    x\nbb     y\nc    z\n"
   expect fitted(text, 8) == text and fitted(text, 8, pin: "margin-1 channel-1") == text
 }
 

@@ -56,12 +56,13 @@ fn read_line(text: Str, line: Size) -> List<Word> {
     are_in_order(result) and every word in result { word.line == line }
   }
 
-  var words = List<Word>(), letters = "", column = 0
+  var words = List<Word>(), letters = "", is_word = false, column = 0
 
   // The added space ends the last word.
   characters = text.char_list() + [' ']
   for at, character in characters {
     invariant letters.bytes == last_letters(characters[..at])
+    invariant is_word == ends_in_a_word(characters[..at])
     invariant words.map(word => word.text.bytes) == ended_words(characters[..at])
     invariant every word in words { word.line == line and word.column + word.width < column }
 
@@ -69,15 +70,18 @@ fn read_line(text: Str, line: Size) -> List<Word> {
 
     if not character.is_space() {
       letters.push_char(character)
+      if not is_invisible(character) { is_word = true }
       continue
     }
 
-    if not letters.is_empty() {
+    if is_word {
       width = unicode.display_width(letters)
       words.push(Word { text: replace(edit letters, ""), line, column, width })
       column += width
     }
 
+    letters.clear()
+    is_word = false
     column += space_width(character, column)
   }
 
@@ -88,6 +92,11 @@ fn space_width(space: Char, column: Size) -> Int {
   claim if space.is_space() and not has_no_place_on_a_line(space) { result > 0 }
 
   if space == '\t' { tab_stop - column % tab_stop } else { unicode.char_width(space) }
+}
+
+// Such as a zero-width space. An accent takes no columns either, but it can be seen.
+fn is_invisible(character: Char) -> Bool {
+  unicode.is_default_ignorable(character) and unicode.char_width(character) == 0
 }
 
 // After a control character or a stray line separator, there's no telling where a word stands.

@@ -19,7 +19,8 @@ test rewritten {
   "\n a\n\n\nb  c\n\n" => "\n a\n\n\nb  c\n\n"
   "\u{feff}a \r\n b"   => "a\n b\n"
   "ab\tc\n   \n"       => "ab      c\n\n"
-  "\u{200b} a\u{200f}" => "\u{200b} a\u{200f}\n"
+  "\u{200b} a\u{200f}" => " a\u{200f}\n"
+  "\u{301} \u{200b}a"  => "\u{301} \u{200b}a\n"
 }
 
 test "words are written at the columns that they're given" {
