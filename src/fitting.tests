@@ -142,6 +142,16 @@ test "a dropped line still picks up where the one above leaves off" {
   expect fitted(text, 7, pin: "steps-1") == "needs 8"
 }
 
+test "a line that drops from the end of another still does, if it also begins a voice" {
+  text = "the trolley\n            comes\na           b\nc           d\n"
+  expect fitted(text, 11) == "the trolley\n      comes\na     b\nc     d\nsteps-1"
+  expect fitted(text, 11, pin: "steps-1") == "needs 17"
+
+  after_a_break = "the trolley\n\n               comes\na              b\nc              d\n"
+  expect fitted(after_a_break, 17)
+    == "the trolley\n\n            comes\na           b\nc           d\n"
+}
+
 test "held steps stay visible, and released ones still keep their order" {
   text = "        cccccc\n    bbbbbb\naaaaaa\n"
   expect fitted(text, 10) == "    cccccc\n  bbbbbb\naaaaaa\n"
