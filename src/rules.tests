@@ -79,6 +79,20 @@ fn random_channel(edit rng: random.Rng) -> Text {
   text
 }
 
+// Two voices that speak together or in turn. The first sometimes runs up to the second, or past it.
+fn random_voices(edit rng: random.Rng) -> Text {
+  column = 10
+  var text = ""
+  for _ in 0..4 + rng.below(5) {
+    left = "a".repeat([0, 0, 0, 1, 2, 3, 5, 8, 9, 10, 11][rng.below(11)])
+    has_right = left.size < column and rng.below(3) > 0
+    text.add(if has_right { left.pad_end(column) + "b".repeat(1 + rng.below(7)) } else { left })
+    text.add("\n")
+  }
+
+  text
+}
+
 fn random_request(text: Str, edit rng: random.Rng) -> Request {
   poem = Poem.read(text)
   reading = Reading.of(poem)
@@ -269,6 +283,47 @@ test "the rules hold for channels that wind" (seed: u32) {
   for _ in 0..poems_per_run {
     text = random_channel(edit rng)
     check_every_width(text, random_request(text, edit rng))
+  }
+}
+
+test "the rules hold for two voices" (seed: u32) {
+  var rng = random.new(seed)
+  for _ in 0..poems_per_run {
+    text = random_voices(edit rng)
+    check_every_width(text, random_request(text, edit rng))
+  }
+}
+
+// Each line that began past the end of the one above still does. This goes by the page, and not by
+// the relationships that were listed. On an even stair, a line may only be clear by chance.
+fn check_drops(was: [Spot], now: [Spot]) {
+  firsts = List.filled_by(was.size, word => Size(word)).filter(word => was[word].is_first)
+  pairs = List.filled_by(max(firsts.size - 1, 0), at => (firsts[at], firsts[at + 1]))
+  steps = pairs.map(((a, b)) => was[b].start - was[a].start)
+  for at, (a, b) in pairs {
+    is_even = steps.get(at - 1) == steps[at] or steps.get(at + 1) == steps[at]
+    if steps[at] > 0
+        and was[b].line - was[a].line <= 2
+        and drop_size(was, a, b) >= 0
+        and not is_even {
+      (before, after) = (drop_size(was, a, b), drop_size(now, a, b))
+      expect if before <= 1 { after == before } else { after >= 1 }
+    }
+  }
+}
+
+test "if nothing is said to give way, each dropped line still drops" (seed: u32) {
+  var rng = random.new(seed)
+  for _ in 0..poems_per_run {
+    text = if rng.below(3) == 0 { random_poem(edit rng) } else { random_voices(edit rng) }
+    trace(text)
+    var request = random_request(text, edit rng)
+    request.stances = request.stances.map(_ => Stance.held)
+    for width in 1..width_of(text) {
+      if fitting.fit(request, width) is :fitted(columns, gave_way) and gave_way.is_empty() {
+        check_drops(spots(text), spots(request.poem.write(columns)))
+      }
+    }
   }
 }
 
