@@ -38,7 +38,9 @@
 - Voices, ends, centers and channels take three lines, each at most four lines from the next.
 - A voice needs two lines with text to its left. Voices that never share a line have to take turns
   between just two margins.
-- A voice's margin, its gutter and the step into it aren't listed again as other relationships.
+- A voice's gutter runs from the line before it to the line after it, wherever it was white.
+- A voice's words aren't listed again as aligned, nor its gutter as a channel, nor one step across
+  its gutter as steps. Those of its lines that it begins are still a margin.
 - Steps take three lines, or two if the second begins past the end of the first. They carry on over
   one blank line. If they're all one size and some lines overlap, no line counts as dropped.
 - Names are numbered from the top of the poem within each kind, so an edit can change them. An

@@ -32,7 +32,7 @@ pub fn Reading.of(poem: Poem, own: [List<Size>] = []) -> Reading {
   on_even_stairs = Set.of(flights.flat_map(flight => steps.even_stairs(poem, flight).join([])))
   var relationships = alignments.margins(poem)
     + voices_found
-    + apart_from(voices_found, alignments.aligned_starts(poem, on_even_stairs) + flights)
+    + apart_from(poem, voices_found, alignments.aligned_starts(poem, on_even_stairs) + flights)
     + alignments.aligned_ends(poem)
     + alignments.centered_lines(poem)
     + own.map(words => Relationship.rigid(:own, poem, words))
@@ -44,17 +44,23 @@ pub fn Reading.of(poem: Poem, own: [List<Size>] = []) -> Reading {
 
 // Leaves out what only describes part of a voice again, so that releasing the voice frees its
 // words.
-fn apart_from(voices_found: [Relationship], others: [Relationship]) -> List<Relationship> {
+fn apart_from(
+  poem: Poem,
+  voices_found: [Relationship],
+  others: [Relationship],
+) -> List<Relationship> {
   var voice_of = Map<Size, Size>()
   for index, voice in voices_found {
     for word in voice.words { voice_of[word] = index }
   }
 
   others.filter(other => {
-    // One step into a voice is just that voice taking its turn.
-    words = if other.kind == :steps { other.words[1..] } else { other.words[..] }
-    voice = voice_of.get(words[0])
-    voice is none or words.any(word => voice_of.get(word) != voice)
+    last = other.words[other.words.size - 1]
+    voice = voice_of.get(last) else return true
+    if other.kind != :steps { return other.words.any(word => voice_of.get(word) != voice) }
+
+    // One step across a voice's gutter is just that voice taking its turn.
+    other.words.size > 2 or not voices.has_gutter_above(poem, voices_found[voice], last)
   })
 }
 

@@ -25,6 +25,14 @@ pub fn find(poem: Poem) -> List<Relationship> {
   found
 }
 
+// Whether the voice's gutter lies between `word`, which is the voice's and begins a line, and the
+// end of the line above.
+pub fn has_gutter_above(poem: Poem, voice: Relationship, word: Size) -> Bool {
+  above = poem.words[word - 1]
+  above.line >= poem.words[voice.words[0]].line - 1
+    and above.end() <= gutter_before(poem, word).start
+}
+
 fn gutter_before(poem: Poem, word: Size) -> Band {
   column = poem.words[word].column
   Band { start: column - visible_width, end: column }
