@@ -85,6 +85,13 @@ test "one long line leaves a voice's margin, and the others stay in it" {
     == "a   b\nc   dddddd\neeeeeee  f\ngg  h\nvoices-1"
 }
 
+test "the others stay in a voice's margin, even if the line that leaves it is the first" {
+  expect fitted("ccccccc   d\ne         ffffff\ng         hhhhh\niii       jjjj\n", 10)
+    == "ccccccc  d\ne   ffffff\ng   hhhhh\niii jjjj\nvoices-1"
+  expect fitted("c         dddddd\neeeeeee   f\nggggg     h\niiiiii    j\n", 10)
+    == "c   dddddd\neeeeeee  f\nggggg    h\niiiiii   j\nvoices-1"
+}
+
 test "lines that began together part, if a pin leaves no other way" {
   expect fitted("aaaa   b\n       c\n\n\n\n\n\n       ddddd\n", 6, pin: "align-1")
     == "aaaa b\n     c\n\n\n\n\n\n ddddd\nmargin-1"
