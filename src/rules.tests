@@ -1,11 +1,14 @@
 // Tries the rules in NOTES.md on random poems, at every width. What's printed is measured here by
 // a table of its own, so that a slip in the program's reading of columns can't hide one in a fit.
 import random
+import ./arranging
 import ./blame { Blame }
 import ./choices
 import ./fitting { Request, Stance }
+import ./links { Link, locked }
 import ./own_alignment
 import ./poem { Poem }
+import ./promises { Pins }
 import ./reading { Reading }
 import ./relationship { Relationship }
 
@@ -215,6 +218,44 @@ fn has_gutter(now: [Spot], top: Spot, bottom: Spot) -> Bool {
     .all(spot => spot.end <= top.start - 2 or spot.start >= top.start)
 }
 
+// Two words of an alignment that gave way are only out of line if the page has no room to put them
+// back, beside all that it does hold.
+fn check_remains(request: Request, width: Int, columns: [Int], relationship: Relationship) {
+  wanted = request.links_of(request.with_stance(:pinned) + request.with_stance(:held))
+  var held = (wanted + arranging.phrase_links(request.poem)).filter(
+    link => columns[link.from] + link.distance <= columns[link.to]
+  )
+  for other in request.reading.relationships {
+    held.append(pair_links(request, columns, other.words, are_in_line: true).join([]))
+  }
+
+  for pair in pair_links(request, columns, relationship.words, are_in_line: false) {
+    pins = Pins { links: held + pair, mark_count: columns.size }
+    expect promises.narrowest(request.poem, pins).width > width
+  }
+}
+
+// For each two words that stand as far apart as they did, or that don't, the links that say they
+// do.
+fn pair_links(
+  request: Request,
+  columns: [Int],
+  words: [Size],
+  are_in_line: Bool,
+) -> List<List<Link>> {
+  was = request.poem.columns()
+  var found = List<List<Link>>()
+  for at, b in words {
+    for a in words[..at] {
+      if (columns[b] - columns[a] == was[b] - was[a]) == are_in_line {
+        found.push(locked(a, b, was[b] - was[a]))
+      }
+    }
+  }
+
+  found
+}
+
 fn check_fitted(text: Str, request: Request, width: Int, columns: [Int], gave_way: [Size]) {
   printed = request.poem.write(columns)
   expect words_by_line(printed) == words_by_line(text)
@@ -238,6 +279,9 @@ fn check_fitted(text: Str, request: Request, width: Int, columns: [Int], gave_wa
   for index, relationship in request.reading.relationships {
     if gave_way.has(index) {
       expect request.stances[index] == :held
+      if relationship.kind is not :steps | :channel {
+        check_remains(request, width, columns, relationship)
+      }
     } else if request.stances[index] != :released {
       expect is_seen(relationship, was, now)
     }
