@@ -53,7 +53,8 @@
   be made longer keeps two columns, if it had them.
 - A gap may grow, if that's what holds a relationship.
 - Within a kind, the relationship that begins higher in the poem gets room first.
-- When a relationship gives way, as much of it as fits is kept, unless it's steps.
+- When a relationship gives way, as much of it as fits is kept, unless it's steps. Each word of an
+  alignment lines up with the highest of the others that it has room to.
 - Even steps stay even if there's still room once the relationships are held. Pinning them doesn't
   promise that, and uneven steps aren't reported.
 - Each gap keeps two columns where there's room. The rest of the space is shared in proportion among

@@ -6,6 +6,7 @@ import ./links { Link, all_hold }
 import ./meaning { is_joined, keeps_phrases, written }
 import ./poem { Poem }
 import ./promises { Frame, keeps_promises, with_frame }
+import ./relationship { Relationship, rigid_links }
 import ./spread
 import ./steps
 
@@ -64,16 +65,13 @@ pub fn arrange(request: Request, width: Int) -> List<Int> {
   var board = Board(frame, width)
   hold_phrases(request.poem, edit board)
   spec phrased = board
-  var crowded_out = hold_relationships(request, edit board)
+  crowded_out = hold_relationships(request, edit board)
   spec held = board
 
-  // One long line shouldn't undo a relationship for all the others, so keep what can be kept.
-  // Steps are the exception, since the first few would take all the room.
-  crowded_out.retain(index => request.reading.relationships[index].kind != :steps)
-  for link in request.links_of(crowded_out) {
+  for index in crowded_out {
     invariant board.is_within(held)
 
-    _ = board.try_hold([link])
+    hold_remains(request.poem, request.reading.relationships[index], edit board)
   }
 
   spread.spread(request.poem, even_stairs(request), edit board)
@@ -188,6 +186,27 @@ fn hold_relationships(request: Request, edit board: Board) -> List<Size> {
   }
 
   crowded_out
+}
+
+// One long line shouldn't undo a relationship for all the others, so keep what can be kept. Steps
+// are the exception, since the first few would take all the room.
+fn hold_remains(poem: Poem, relationship: Relationship, edit board: Board) {
+  claim board.is_within(old board)
+
+  if relationship.kind == :steps { return }
+  if relationship.kind != :channel { hold_in_groups(poem, relationship.words, edit board) }
+  for link in relationship.links { _ = board.try_hold([link]) }
+}
+
+// Each word moves as one with the first group that has room for it, or else begins a new group.
+fn hold_in_groups(poem: Poem, words: [Size], edit board: Board) {
+  claim board.is_within(old board)
+
+  var leaders = List<Size>()
+  for word in words {
+    has_joined = leaders.any(leader => board.try_hold(rigid_links(poem, [leader, word])))
+    if not has_joined { leaders.push(word) }
+  }
 }
 
 // Of the first `count` relationships, `now` holds each that `was` had room for beside the earlier
