@@ -115,6 +115,16 @@ test "a winding channel stays unbroken" {
   expect fitted(text, 12, pin: "channel-1") == "needs 13"
 }
 
+test "each gap of a channel stays wider than the space between two words" {
+  text = " the ward  is dark\n  the lamp  is lit\n    the sky  is low\n"
+  expect fitted(text, 17, pin: "channel-1", release: "steps-1")
+    == "the ward  is dark\n the lamp  is lit\n  the sky  is low\n"
+
+  diagonal = "a  b\naa  b\naaa  b\n"
+  expect fitted(diagonal, 5, pin: "channel-1") == "needs 6"
+  expect fitted(diagonal, 5).ends_with("channel-1")
+}
+
 test "straight stretches that overlap each stay straight" {
   // Lines 1-3 share columns 3-6, and lines 2-4 share column 7.
   text = "aa    b\naa     bbbbb\naa     b\naaaaaa     bbb\n"
