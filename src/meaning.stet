@@ -129,12 +129,17 @@ pub spec fn keeps_side(
   }
 }
 
-// Wherever a white column ran straight through two or more of a channel's gaps, one still does. A
-// gap is known by the word after it.
+// Each of a channel's gaps is still a gap. Wherever a white column ran straight through two or more
+// of them, one still does. A gap is known by the word after it.
 pub spec fn keeps_channel(poem: Poem, gaps: [Size], columns: [Int]) -> Bool {
-  every last in 0..gaps.size {
+  are_open(poem, gaps, columns) and every last in 0..gaps.size {
     every first in 0..last { stays_straight(poem, gaps, first, last, columns) }
   }
+}
+
+// Whether each is wider than the space between two words of a phrase.
+pub spec fn are_open(poem: Poem, gaps: [Size], columns: [Int]) -> Bool {
+  every gap in gaps { start(columns, gap) - end(poem, columns, gap - 1) > 1 }
 }
 
 pub spec fn stays_straight(

@@ -159,7 +159,7 @@ fn is_seen(relationship: Relationship, was: [Spot], now: [Spot]) -> Bool {
   words = relationship.words
   pairs = List.filled_by(words.size - 1, at => (words[at], words[at + 1]))
   if relationship.kind == :steps and not still_steps(pairs, was, now) { return false }
-  if relationship.kind == :channel and not is_still_straight(words, was, now) { return false }
+  if relationship.kind == :channel and not is_still_a_channel(words, was, now) { return false }
 
   pairs.all(((a, b)) => match relationship.kind {
     :own | :margin | :align | :center => now[b].start - now[a].start == was[b].start - was[a].start
@@ -201,7 +201,9 @@ fn white_columns(page: [Spot], gaps: [Size]) -> Int {
   })
 }
 
-fn is_still_straight(gaps: [Size], was: [Spot], now: [Spot]) -> Bool {
+fn is_still_a_channel(gaps: [Size], was: [Spot], now: [Spot]) -> Bool {
+  if gaps.any(gap => now[gap].start - now[gap - 1].end < 2) { return false }
+
   for end in 2..=gaps.size {
     for start in 0..end - 1 {
       stretch = gaps[start..end]
