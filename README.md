@@ -45,7 +45,7 @@ This poem is 54 columns wide.
 | `ends` | Phrases that are flush right | They still end together |
 | `center` | Lines that are centered on each other | They still are |
 | `steps` | Lines that each begin further to one side | A line that drops from the end of another still does. Other steps don't shrink below two columns |
-| `channel` | Gaps that run into each other down the page | It stays open, and straight where it was |
+| `channel` | Gaps that run into each other down the page | Each gap keeps two columns, and it stays straight where it was |
 
 ## Pinning and releasing
 Each relationship is held if there's room. If there isn't, it gives way, and the command says so

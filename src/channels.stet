@@ -3,11 +3,11 @@
 part proofs/channels
 
 import ./alignments { reach }
-import ./bands { Band, rows_within }
+import ./bands { Band, rows_within, visible_width }
 import ./links { Link, all_hold }
 import ./meaning {
-  are_apart, are_faithful, has_words_as_written, end, keeps_side, stays_straight, keeps_channel,
-  line, runs_through, start, stays_parted, was_white, written,
+  are_apart, are_faithful, are_open, has_words_as_written, end, keeps_side, stays_straight,
+  keeps_channel, line, runs_through, start, stays_parted, was_white, written,
 }
 import ./poem { Poem, Row }
 import ./relationship { Relationship }
@@ -57,7 +57,7 @@ fn band_of(poem: Poem, gap: Size) -> Band {
 fn next_gap(poem: Poem, rows: [Row], gap: Size, is_taken: [Bool]) -> Size? {
   proved require poem.has_just_rows(rows)
 
-  claim if result is some(next) { follows_a_word(poem, next) and runs_into(poem, gap, next) }
+  claim if result is some(next) { follows_a_gap(poem, next) and runs_into(poem, gap, next) }
 
   (band, top) = (band_of(poem, gap), poem.words[gap].line)
   below = rows_within(rows, top + 1, top + reach)
@@ -84,7 +84,7 @@ fn overlapping_gaps(poem: Poem, row: Row, band: Band) -> List<Size> {
   proved require poem.has_row(row)
 
   claim every gap in result {
-    follows_a_word(poem, gap)
+    follows_a_gap(poem, gap)
       and line(poem, gap) == row.line
       and max(band.start, end(poem, written(poem), gap - 1))
         < min(band.end, start(written(poem), gap))
@@ -130,7 +130,26 @@ fn channel_links(poem: Poem, rows: [Row], gaps: [Size], edit as_written: List<In
     next = stretch.last + 1
   }
 
-  links
+  links + gap_links(poem, gaps)
+}
+
+// Without these, a gap could close to a single space wherever the channel is one column wide.
+fn gap_links(poem: Poem, gaps: [Size]) -> List<Link> {
+  proved require every gap in gaps { follows_a_gap(poem, gap) }
+
+  claim every columns: List<Int> {
+    if has_words_as_written(poem, columns) { all_hold(result, columns) }
+  }
+
+  claim every columns: List<Int> {
+    if all_hold(result, columns) { are_open(poem, gaps, columns) }
+  }
+
+  gaps.map(gap => Link {
+    from: gap - 1,
+    to: gap,
+    distance: poem.words[gap - 1].width + visible_width,
+  })
 }
 
 fn stretch_links(

@@ -119,6 +119,7 @@ test "each gap of a channel stays wider than the space between two words" {
   text = " the ward  is dark\n  the lamp  is lit\n    the sky  is low\n"
   expect fitted(text, 17, pin: "channel-1", release: "steps-1")
     == "the ward  is dark\n the lamp  is lit\n  the sky  is low\n"
+  expect fitted(text, 17, pin: "channel-1 steps-1") == "needs 18"
 
   diagonal = "a  b\naa  b\naaa  b\n"
   expect fitted(diagonal, 5, pin: "channel-1") == "needs 6"

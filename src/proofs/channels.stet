@@ -2,15 +2,17 @@
 part of channels
 
 spec fn is_channel(poem: Poem, gaps: [Size]) -> Bool {
-  (every gap in gaps { follows_a_word(poem, gap) })
+  (every gap in gaps { follows_a_gap(poem, gap) })
     and (every at in 1..gaps.size { runs_into(poem, gaps[at - 1], gaps[at]) })
     and every j in 0..gaps.size {
       every i in 0..j { line(poem, gaps[i]) < line(poem, gaps[j]) }
     }
 }
 
-spec fn follows_a_word(poem: Poem, word: Int) -> Bool {
-  1 <= word < poem.words.size and line(poem, word - 1) == line(poem, word)
+spec fn follows_a_gap(poem: Poem, word: Int) -> Bool {
+  1 <= word < poem.words.size
+    and line(poem, word - 1) == line(poem, word)
+    and start(written(poem), word) - end(poem, written(poem), word - 1) > 1
 }
 
 spec fn runs_into(poem: Poem, above: Int, below: Int) -> Bool {
