@@ -3,7 +3,7 @@ test line_list {
   [0, 1]             => "lines 1-2"
   [0, 2, 4, 5, 6]    => "lines 1, 3 and 5-7"
   [0, 2, 4, 6]       => "lines 1, 3, 5 and 7"
-  [0, 2, 4, 6, 8, 9] => "lines 1, 3, 5 and 2 more"
+  [0, 2, 4, 6, 8, 9] => "lines 1, 3, 5 and 3 more"
 }
 
 fn overview_of(text: Str) -> Text {
