@@ -31,7 +31,7 @@ This poem is 54 columns wide.
 `read` prints the poem with its lines and columns numbered, and then names what it found.
 
     $ out/poemfit read examples/night-ward.txt | tail -n 5
-      margin-1   lines 1, 3, 7-9 and 2 more  these lines begin in column 1
+      margin-1   lines 1, 3, 7-9 and 4 more  these lines begin in column 1
       voices-1   lines 7-11                  a parallel voice runs down column 37: "I", "counting", "one" and 2 more
       align-1    lines 15-16                 "morning" and "morning" begin in column 41
       steps-1    lines 3-5                   "the", "comes" and "down" step to the right

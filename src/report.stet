@@ -111,7 +111,8 @@ fn listing(poem: Poem, reading: Reading, indexes: [Size]) -> Text {
 fn describe(poem: Poem, relationship: Relationship) -> Text {
   first = poem.words[relationship.words[0]]
   column = first.column + 1
-  words = short_list(relationship.words.map(word => "\"{poem.words[word].text}\""))
+  quoted = relationship.words.map(word => "\"{poem.words[word].text}\"")
+  words = short_list(quoted, quoted.map(_ => 1))
   match relationship.kind {
     :own => "{words} were aligned by hand"
     :margin => "these lines begin in column {column}"
@@ -129,19 +130,21 @@ fn describe(poem: Poem, relationship: Relationship) -> Text {
 
 // As in "lines 1, 3 and 5-8". The lines have to be in order.
 fn line_list(lines: [Size]) -> Text {
-  spans = runs(lines, (above, below) => below <= above + 1).map(span => {
+  spans = runs(lines, (above, below) => below <= above + 1)
+  names = spans.map(span => {
     (first, last) = (span[0] + 1, span[span.size - 1] + 1)
     if first == last { "{first}" } else { "{first}-{last}" }
   })
 
-  "{if lines.size == 1 { "line" } else { "lines" }} {short_list(spans)}"
+  list = short_list(names, spans.map(span => span.size))
+  "{if lines.size == 1 { "line" } else { "lines" }} {list}"
 }
 
-// As in "a, b and c", or "a, b, c and 5 more".
-fn short_list(items: [Text]) -> Text {
+// As in "a, b and c", or "a, b, c and 5 more". `counts` has how many things each item stands for.
+fn short_list(items: [Text], counts: [Int]) -> Text {
   match items {
     [only] => only
-    [_, _, _, _, _, ..] => "{items[..3].join(", ")} and {items.size - 3} more"
+    [_, _, _, _, _, ..] => "{items[..3].join(", ")} and {counts[3..].sum()} more"
     else => "{items[..items.size - 1].join(", ")} and {items[items.size - 1]}"
   }
 }
