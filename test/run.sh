@@ -55,6 +55,12 @@ expect_exit 0 "$PROGRAM" fit --width 30 < poem
 expect_text err 'gave way'
 expect_fitted 30
 
+# The poet isn't told what gave way, so this mustn't pass for success.
+if [ -w /dev/full ]; then
+  expect_exit 3 sh -c '"$0" fit --width 30 poem 2> /dev/full' "$PROGRAM"
+  expect_exit 0 sh -c '"$0" fit --width 38 poem 2> /dev/full' "$PROGRAM"
+fi
+
 # One voice runs down all 80,000 lines. This takes under a second, but took minutes when each gap
 # pushed the whole voice to find that there was no room.
 awk 'BEGIN {
