@@ -110,7 +110,10 @@ fn fit(take poem: Poem, options: FitOptions) {
     any fitting.fit(asked, _) returned :fitted(columns, gave_way) {
       io.printed() == page_text(asked.poem, columns, asked.poem.line_count)
         and (gave_way.size == 0 or any report.gave_way(_, _, named) returned message {
-          named == gave_way and tell(message) called
+          named == gave_way
+            and any Stderr.write(written) returned :done {
+              written == "poemfit: ".bytes + message.bytes + "\n".bytes
+            }
         })
     }
   }
