@@ -74,7 +74,8 @@ If the pins or the words themselves are too wide, no poem is printed.
     The narrowest width that works is 44.
 
 The exit code is 0 if the poem was printed, 1 if it's too wide, 2 for a wrong option or input that
-can't be read, and 3 if output was lost.
+can't be read, and 3 if the poem or the list of what gave way couldn't be written. A closed pipe, as
+with `| head`, ends it with 141.
 
 ## What's proved, and what's tested
 The proofs cover every run of `fit` that doesn't crash. They take the columns that were measured for
@@ -91,8 +92,8 @@ the words, and the relationships that were found, as given.
   and is pinned unless it's released by its name or as `own`.
 - Each relationship that's pinned, or is held and doesn't give way, keeps what the table above says.
   src/meaning.stet has the exact terms.
-- The relationships that give way are exactly the held ones whose conditions aren't met, and a
-  message is written whenever there are any.
+- The relationships that give way are exactly the held ones whose conditions aren't met. If there
+  are any, the run only succeeds once a message about them has been written.
 - One gives way only if no placing of the words has room for it, beside the pins, the phrases that
   stayed whole and the earlier relationships that were held. Nothing gives way at the width that's
   worked out for that message, or at any wider one. Phrases stay whole if they all can.

@@ -59,6 +59,14 @@ fn print(text: Str) {
 // Messages go to standard error, so that they never end up on the card.
 fn tell(message: Str) { io.print_error("poemfit: {message}") }
 
+// Unlike `tell`, this fails if the message is lost. Any words of the poem in it must already be
+// safe to print, as those in a report's table are.
+fn warn(message: Str) {
+  if Stderr.write("poemfit: {message}\n") is not :done {
+    fail Stop { exit_code: output_lost, message: "the list of what gave way is incomplete" }
+  }
+}
+
 fn read(poem: Poem) { print(report.overview(poem, Reading.of(poem))) }
 
 spec fn is_asked_for(request: Request, options: FitOptions) -> Bool {
@@ -122,7 +130,7 @@ fn fit(take poem: Poem, options: FitOptions) {
   match fitting.fit(request, options.width) {
     :fitted(columns, gave_way) => {
       print(request.poem.write(columns))
-      if not gave_way.is_empty() { tell(report.gave_way(request, options.width, gave_way)) }
+      if not gave_way.is_empty() { warn(report.gave_way(request, options.width, gave_way)) }
     }
     :too_wide(narrowest) => fail Stop {
       exit_code: too_wide,
