@@ -103,8 +103,8 @@ the words, and the relationships that were found, as given.
   refusal, and at no narrower one.
 
 A relationship's *conditions* are the distances that the program keeps for it. They're proved to be
-enough to keep it. That they ask no more than they should is proved for rigid alignments (`margin`,
-`align`, `ends` and `--align`) and for steps, and only tested for voices, centers and channels.
+enough to keep it. That they ask no more than they should is proved for every kind but channels, for
+which it's only tested.
 
 **Only tested,** on examples, and for the most part on random poems at every width too. Those have
 tabs, wide characters, accents, winding channels and `--align`s.

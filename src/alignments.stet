@@ -122,6 +122,10 @@ fn words_of(rows: [Row]) -> List<Size> {
     every word in row.first..=row.last { result.has(word) }
   }
 
+  claim every word in result {
+    any row in rows { row.first <= word <= row.last }
+  }
+
   rows.flat_map(row => List.filled_by(row.last - row.first + 1, at => Size(row.first + at)))
 }
 

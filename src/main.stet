@@ -112,6 +112,7 @@ fn fit(take poem: Poem, options: FitOptions) {
 
   // A refused poem isn't printed, even in part.
   claim before print(_) { last fitting.fit returned :fitted(_, _) }
+  claim never uses Stdout except [print]
 
   // What's printed is its words at the fitted columns, and if anything gave way, the poet is told.
   claim if succeeds {

@@ -27,9 +27,9 @@ pub spec fn is_faithful(poem: Poem, relationship: Relationship, as_written: [Int
     }
 }
 
-// Wherever it's kept, its links hold. This leaves out voices, centers and channels.
+// Wherever it's kept, its links hold. This leaves out channels, whose links also place guides.
 spec fn asks_no_more(poem: Poem, relationship: Relationship) -> Bool {
-  relationship.kind is :voices | :center | :channel or every columns: List<Int> {
+  relationship.kind == :channel or every columns: List<Int> {
     if are_apart(poem, columns) and is_kept(poem, relationship, columns) {
       all_hold(relationship.links, columns)
     }

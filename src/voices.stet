@@ -67,6 +67,11 @@ fn voice(poem: Poem, all_rows: [Row], words: [Size]) -> Relationship? {
 
   gutter_links = gutter.links(poem, rows, words[0])
   prove are_apart(poem, written(poem))
+  prove every columns: List<Int> {
+    if are_apart(poem, columns) and keeps_gutter(poem, words, columns) {
+      every row in rows { gutter.stays_white(poem, row, words[0], columns) }
+    }
+  }
 
   Relationship { kind: :voices, words, links: rigid_links(poem, words) + gutter_links }
 }
@@ -76,7 +81,9 @@ fn white_rows(poem: Poem, all_rows: [Row], band: Band, first: Int, last: Int) ->
   proved require poem.has_just_rows(all_rows) and band.start < band.end
 
   claim every row in result {
-    poem.has_row(row) and was_white(poem, row.line, band.start, band.end)
+    poem.has_row(row)
+      and first <= row.line <= last
+      and was_white(poem, row.line, band.start, band.end)
   }
 
   claim every row in all_rows {
