@@ -191,14 +191,19 @@ fn still_steps(pairs: [(Size, Size)], was: [Spot], now: [Spot]) -> Bool {
   })
 }
 
-// How many columns are white all the way down these gaps, and the lines between them.
-fn white_columns(page: [Spot], gaps: [Size]) -> Int {
-  (top, bottom) = (page[gaps[0]], page[gaps[gaps.size - 1]])
-  beside = page.filter(spot => top.line <= spot.line <= bottom.line)
-  List.filled_by(top.start, column => column).count(column => {
-    gaps.all(gap => page[gap - 1].end <= column < page[gap].start)
-      and not beside.any(spot => spot.start <= column < spot.end)
-  })
+// How many columns were in all of these gaps.
+fn shared_columns(was: [Spot], gaps: [Size]) -> Int {
+  start = gaps.map(gap => was[gap - 1].end).max() else panic("there are no gaps")
+  end = gaps.map(gap => was[gap].start).min() else panic("there are no gaps")
+  max(end - start, 0)
+}
+
+// Whether `size` columns part the two sides of a straight stretch, on its lines and those between.
+fn is_parted(gaps: [Size], size: Int, was: [Spot], now: [Spot]) -> Bool {
+  (top, bottom) = (was[gaps[0]].line, was[gaps[gaps.size - 1]].line)
+  beside = List.filled_by(was.size, word => word).filter(word => top <= was[word].line <= bottom)
+  left = beside.filter(word => gaps.any(gap => was[word].end <= was[gap - 1].end))
+  beside.all(word => left.has(word) or left.all(other => now[other].end + size <= now[word].start))
 }
 
 fn is_still_a_channel(gaps: [Size], was: [Spot], now: [Spot]) -> Bool {
@@ -206,12 +211,15 @@ fn is_still_a_channel(gaps: [Size], was: [Spot], now: [Spot]) -> Bool {
 
   for end in 2..=gaps.size {
     for start in 0..end - 1 {
-      stretch = gaps[start..end]
-      if white_columns(was, stretch) > 0 and white_columns(now, stretch) == 0 { return false }
+      shared = shared_columns(was, gaps[start..end])
+      could_be_longer = (start > 0 and shared_columns(was, gaps[start - 1..end]) > 0)
+        or (end < gaps.size and shared_columns(was, gaps[start..end + 1]) > 0)
+      size = if could_be_longer { 1 } else { min(shared, 2) }
+      if shared > 0 and not is_parted(gaps[start..end], size, was, now) { return false }
     }
   }
 
-  white_columns(now, gaps) >= min(white_columns(was, gaps), 2)
+  true
 }
 
 fn has_gutter(now: [Spot], top: Spot, bottom: Spot) -> Bool {
@@ -329,6 +337,41 @@ test "the rules hold for channels that wind" (seed: u32) {
   for _ in 0..poems_per_run {
     text = random_channel(edit rng)
     check_every_width(text, random_request(text, edit rng))
+  }
+}
+
+// Moves each word a little, and keeps it clear of the one before it.
+fn jostled(page: [Spot], edit rng: random.Rng) -> List<Int> {
+  var columns = List<Int>(), end = 0
+  for spot in page {
+    column = max(spot.start + rng.below(3) - 1, if spot.is_first { 0 } else { end + 1 })
+    columns.push(column)
+    end = column + spot.end - spot.start
+  }
+
+  columns
+}
+
+test "a channel's links allow just the pages on which it can be seen" (seed: u32) {
+  var rng = random.new(seed)
+  text = if rng.below(4) == 0 { random_poem(edit rng) } else { random_channel(edit rng) }
+  trace(text)
+  (poem, was) = (Poem.read(text), spots(text))
+  reading = Reading.of(poem)
+  for channel in reading.relationships.filter(found => found.kind == :channel) {
+    for _ in 0..20 {
+      var columns = jostled(was, edit rng)
+      now = spots(poem.write(columns))
+
+      // Each guide goes as far left as the words let it.
+      columns.grow_to(reading.mark_count(), 0)
+      for link in channel.links.filter(link => link.to >= was.size) {
+        columns[link.to] = max(columns[link.to], columns[link.from] + link.distance)
+      }
+
+      expect channel.links.all(link => columns[link.from] + link.distance <= columns[link.to])
+        == is_still_a_channel(channel.words, was, now)
+    }
   }
 }
 
