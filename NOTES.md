@@ -6,6 +6,21 @@
   exact, and only refuses a poem that can't fit "under those conditions". So an unpinned one is held
   whenever there's room. Otherwise it gives way, the poem is still printed, and the command names
   it. `--pin all` makes the command refuse instead.
+- **Should pinning even steps keep them even?** Today it doesn't, and nothing is said. Lines
+  indented by 0, 6 and 12 can come out at 0, 4 and 6, if other lines have to begin between the first
+  two. Keeping them even would refuse some poems that fit now.
+- **Should the poet be told when a pin pulls a phrase apart?** Today "my window" can come out as
+  "my    window" with no message, if that's the only way to fit. Refusing instead would go against
+  the spec's narrowest width.
+- **How much should the reading find?** It's wary of chance, so it misses these, and even
+  `--pin all` doesn't hold them. Finding them would also hold more that the poet never meant.
+  - One or two gaps that carry a voice's gutter on down the page, or a second channel that shares a
+    gap with the first.
+  - A refrain in one column, more than four lines apart, with another phrase in that column between.
+    `--align` can pin that.
+- **Are blank characters that aren't white space free space?** Some poets indent with the Braille
+  blank (U+2800) or the Hangul filler (U+3164). Today those are letters, so such an indent never
+  shrinks, and its line begins where the indent does.
 
 ## Rules that must always hold
 1. No word of mine is changed, dropped, reordered or moved to another line, and no two run together.
@@ -32,10 +47,11 @@
 ### Finding relationships
 - A phrase is a run of words with single spaces between them. A wider space is a gap.
 - A margin takes two lines, anywhere in the poem.
-- An alignment takes two words, at most four lines apart unless they're the same word. A word inside
-  a phrase only counts if it's repeated directly over or under itself, or if a phrase hangs directly
-  under it that doesn't begin a line of an even stair.
+- An alignment takes two words, each at most four lines from the next that counts in its column,
+  unless that's the same word. A word inside a phrase only counts if it's repeated directly over or
+  under itself, or if a phrase hangs directly under it that doesn't begin a line of an even stair.
 - Voices, ends, centers and channels take three lines, each at most four lines from the next.
+- A gap is part of one voice or channel at most.
 - A voice needs two lines with text to its left. Voices that never share a line have to take turns
   between just two margins.
 - A voice's gutter runs from the line before it to the line after it, wherever it was white.
@@ -44,7 +60,8 @@
 - Steps take three lines, or two if the second begins past the end of the first. They carry on over
   one blank line. If they're all one size and some lines overlap, no line counts as dropped.
 - Names are numbered from the top of the poem within each kind, so an edit can change them. An
-  unknown name is refused, and so is one that's both pinned and released.
+  unknown name is refused, and so is one that's both pinned and released. A kind that the poem has
+  none of is accepted, and names nothing.
 - An `--align` is named own-1, own-2 and so on, and `--release all` leaves it pinned.
 
 ### Fitting
@@ -55,7 +72,8 @@
 - Within a kind, the relationship that begins higher in the poem gets room first.
 - When a relationship gives way, as much of it as fits is kept, unless it's steps. Each word of an
   alignment lines up with the highest of the others that it has room to.
-- Even steps stay even if there's still room once the relationships are held. Pinning them doesn't
-  promise that, and uneven steps aren't reported.
+- Even steps stay even, and no larger than they were, if there's still room once the relationships
+  are held and the gaps have two columns. Pinning them doesn't promise that, and uneven steps aren't
+  reported.
 - Each gap keeps two columns where there's room. The rest of the space is shared in proportion among
   indents, gaps and right margins. A poem is never stretched to fill a wider page.

@@ -107,12 +107,13 @@ enough to keep it. That they ask no more than they should is proved for every ki
 which it's only tested.
 
 **Only tested,** on examples, and for the most part on random poems at every width too. Those have
-tabs, wide characters, accents, winding channels and `--align`s.
-- Measuring columns, which relies on the Unicode library.
+tabs, wide and invisible characters, accents, two voices, winding channels and `--align`s.
+- Reading the command line and the file.
+- Measuring columns and telling which characters are invisible, which rely on the Unicode library.
 - Which texts and which `--align`s are refused.
 - Finding relationships, naming them and putting them in order, and all of `read`.
-- That a straight channel stays two columns wide, what's left of a relationship that gave way,
-  keeping stairs even, and sharing out the space.
+- That a channel's straight stretches stay two columns wide, what's left of a relationship that gave
+  way, keeping stairs even, and sharing out the space.
 - Which lines and pins a refusal blames, the text of every message, and the exit codes.
 - That the command doesn't crash.
 
