@@ -126,6 +126,73 @@ test "the poet can pin an alignment that wasn't found" with scenarios {
   })
 }
 
+// The second stair has to begin between the first two lines of the first.
+const two_stairs = """
+  the night nurse
+        walks the ward
+              and hums an old tune
+
+    hush
+     hush
+      hush
+
+  """
+
+test "even steps that come out uneven are named, unless they're released" with scenarios {
+  stdout = "the night nurse\n    walks the ward\n      and hums an old tune\n"
+    + "\n hush\n  hush\n   hush\n"
+  stderr = """
+    poemfit: to fit in 26 columns, some spacing changed:
+      lines 1-3: the even steps of steps-1 came out uneven
+
+    """
+  with_tool(() => {
+    expect run_command("fit --width 26 --pin steps-1", input: two_stairs)
+      == CommandResult { stdout, stderr }
+    expect run_command("fit --width 26 --release steps-1", input: two_stairs)
+      == CommandResult { stdout }
+  })
+}
+
+test "uneven steps come after what gave way, and none is named in both" with scenarios {
+  input = """
+    The nurse comes in
+                        with the morning light
+                                            and a paper cup.
+    I had been dreaming
+                        of my father's boat
+                                            and its red sail.
+    Drink, she says,
+                        and I do,
+                                            the whole grey sea.
+
+    """
+  stdout = """
+    The nurse comes in
+                     with the morning light
+                                 and a paper cup.
+    I had been dreaming
+                     of my father's boat
+                                 and its red sail.
+    Drink, she says,
+                     and I do,
+                                 the whole grey sea.
+
+    """
+  stderr = """
+    poemfit: to fit in 48 columns, 1 relationship gave way:
+      steps-2  lines 4-6  "I", "of" and "and" step to the right
+    Nothing gives way at 59 columns.
+    poemfit: to fit in 48 columns, some spacing changed:
+      lines 1-3: the even steps of steps-1 came out uneven
+      lines 7-9: the even steps of steps-3 came out uneven
+
+    """
+  with_tool(() => {
+    expect run_command("fit --width 48", input) == CommandResult { stdout, stderr }
+  })
+}
+
 const night_ward: [u8] = embed "../examples/night-ward.txt"
 
 test "the README's poem fits a card with its whole shape" with scenarios {
