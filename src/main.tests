@@ -1,5 +1,7 @@
 // These tests run the real main on a simulated machine.
+import random
 import server/scenarios { CommandResult, run_command, start_command }
+import ./rules { Spot, random_request, random_stairs, spots, width_of }
 
 fn with_tool(scene: fn()) {
   scenarios.run(main, autostart: false, files: [("poem.txt", "rain\n\tfalls\n")], scene)
@@ -190,6 +192,74 @@ test "uneven steps come after what gave way, and none is named in both" with sce
     """
   with_tool(() => {
     expect run_command("fit --width 48", input) == CommandResult { stdout, stderr }
+  })
+}
+
+// The --pin and --release options that ask for a request's stances.
+fn options_for(request: Request) -> Text {
+  pins = request.with_stance(:pinned).map(index => " --pin {request.reading.names[index]}")
+  releases = request.with_stance(:released).map(index => " -r {request.reading.names[index]}")
+  (pins + releases).join("")
+}
+
+// The row of a table of relationships that has this name, as its cells.
+fn row_named(name: Str, listing: Str) -> List<Text>? {
+  row = try listing.lines().first_where(line => line.starts_with("  {name} "))
+  row.split_text("  ").filter(cell => not cell.is_empty()).map(cell => Text(cell.trim()))
+}
+
+// Whether a line that stood midway between the one above and the one below no longer does.
+fn is_lopsided(first_words: [Size], was: [Spot], now: [Spot]) -> Bool {
+  for at in 2..first_words.size {
+    (a, b, c) = (first_words[at - 2], first_words[at - 1], first_words[at])
+    was_midway = was[a].start + was[c].start == 2 * was[b].start
+    if was_midway and now[a].start + now[c].start != 2 * now[b].start { return true }
+  }
+
+  false
+}
+
+// Fits a poem to every width. What the poet should be told is worked out from the page that was
+// printed. Returns all the changes that there were to tell of.
+fn check_spacing_is_told(input: Str, request: Request) -> Text {
+  trace(input)
+  overview = run_command("read", input).stdout
+  var all_changes = ""
+  for width in 1..=width_of(input) {
+    run = run_command("fit -w {width}{options_for(request)}", input)
+    if run.exit_code == too_wide { continue }
+
+    heading = "poemfit: to fit in {width} columns, some spacing changed:\n"
+    (gave_way, told) = run.stderr.cut_text(heading)
+    (was, now) = (spots(input), spots(run.stdout))
+    var changes = ""
+    for index, relationship in request.reading.relationships {
+      name = request.reading.names[index]
+      if relationship.kind == :steps
+          and request.stances[index] != :released
+          and row_named(name, gave_way) is none
+          and is_lopsided(relationship.words, was, now) {
+        row = row_named(name, overview) else panic("read doesn't list {name}")
+        changes.add("  {row[1]}: the even steps of {name} came out uneven\n")
+      }
+    }
+
+    expect run.exit_code == 0
+    expect if changes.is_empty() { told is none } else { told == changes }
+    all_changes.add(changes)
+  }
+
+  all_changes
+}
+
+test "the poet is told of just the even steps that came out uneven" (seed: u32) with scenarios {
+  var rng = random.new(seed)
+  with_tool(() => {
+    // Not every poem has any, so go on until one has.
+    loop {
+      text = random_stairs(edit rng)
+      if check_spacing_is_told(text, random_request(text, edit rng)).contains("uneven") { break }
+    }
   })
 }
 

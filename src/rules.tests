@@ -96,7 +96,26 @@ fn random_voices(edit rng: random.Rng) -> Text {
   text
 }
 
-fn random_request(text: Str, edit rng: random.Rng) -> Request {
+// Flights of steps to either side, which are mostly even, and whose indents fall among each
+// other's.
+pub fn random_stairs(edit rng: random.Rng) -> Text {
+  var text = ""
+  for _ in 0..2 + rng.below(2) {
+    var lines = List<Text>(), indent = rng.below(4), step = 1 + rng.below(6)
+    for _ in 0..3 + rng.below(3) {
+      lines.push(" ".repeat(indent) + "a".repeat(1 + rng.below(12)))
+      if rng.below(5) == 0 { step = 1 + rng.below(6) }
+      indent += step
+    }
+
+    if rng.below(3) == 0 { lines.reverse() }
+    text.add(lines.join(["\n", "\n\n"][rng.below(2)]) + "\n\n\n")
+  }
+
+  text
+}
+
+pub fn random_request(text: Str, edit rng: random.Rng) -> Request {
   poem = Poem.read(text)
   reading = Reading.of(poem)
   var stances = List<Stance>()
@@ -104,9 +123,9 @@ fn random_request(text: Str, edit rng: random.Rng) -> Request {
   Request { poem, reading, stances }
 }
 
-data Spot { word: Text, line: Int, start: Int, end: Int, is_first: Bool }
+pub data Spot { word: Text, line: Int, start: Int, end: Int, is_first: Bool }
 
-fn spots(text: Str) -> List<Spot> {
+pub fn spots(text: Str) -> List<Spot> {
   var found = List<Spot>()
   for line, content in text.lines() {
     var start = 0, word = "", is_first = true
@@ -141,7 +160,7 @@ fn words_by_line(text: Str) -> List<List<Text>> {
   lines
 }
 
-fn width_of(text: Str) -> Int { spots(text).map(spot => spot.end).max() else 0 }
+pub fn width_of(text: Str) -> Int { spots(text).map(spot => spot.end).max() else 0 }
 
 // The same poem, written with plain spaces, none at the end of a line, and LF.
 fn in_plain_spaces(text: Str) -> Text {
