@@ -6,9 +6,6 @@
   exact, and only refuses a poem that can't fit "under those conditions". So an unpinned one is held
   whenever there's room. Otherwise it gives way, the poem is still printed, and the command names
   it. `--pin all` makes the command refuse instead.
-- **Should pinning even steps keep them even?** Today it doesn't, and nothing is said. Lines
-  indented by 0, 6 and 12 can come out at 0, 4 and 6, if other lines have to begin between the first
-  two. Keeping them even would refuse some poems that fit now.
 - **Should the poet be told when a pin pulls a phrase apart?** Today "my window" can come out as
   "my    window" with no message, if that's the only way to fit. Refusing instead would go against
   the spec's narrowest width.
@@ -33,6 +30,8 @@
 7. A poem that already fits keeps its spacing.
 8. A relationship gives way only if there's no room for it beside what ranks higher, and nothing
    gives way at the width that I'm then told of.
+9. If a fit succeeds, I've been told of all even steps that came out uneven, unless I released them.
+   I'm told of none that didn't.
 
 ## Other rules
 ### Reading the text
@@ -73,7 +72,6 @@
 - When a relationship gives way, as much of it as fits is kept, unless it's steps. Each word of an
   alignment lines up with the highest of the others that it has room to.
 - Even steps stay even, and no larger than they were, if there's still room once the relationships
-  are held and the gaps have two columns. Pinning them doesn't promise that, and uneven steps aren't
-  reported.
+  are held and the gaps have two columns. Pinning them doesn't promise that.
 - Each gap keeps two columns where there's room. The rest of the space is shared in proportion among
   indents, gaps and right margins. A poem is never stretched to fill a wider page.

@@ -73,9 +73,19 @@ If the pins or the words themselves are too wide, no poem is printed.
     With steps-1 released, it fits in 40 columns.
     The narrowest width that works is 44.
 
+## When spacing changes
+Steps come out uneven when two in a row were the same size, and on the card are not. That can happen
+even if they're pinned, since other lines may have to begin between theirs. The command says so on
+standard error, after any list of what gave way. It leaves out steps that are in that list, and those
+that were released.
+
+    poemfit: to fit in 26 columns, some spacing changed:
+      lines 1-3: the even steps of steps-1 came out uneven
+
+## Exit codes
 The exit code is 0 if the poem was printed, 1 if it's too wide, 2 for a wrong option or input that
-can't be read, and 3 if the poem or the list of what gave way couldn't be written. A closed pipe, as
-with `| head`, ends it with 141.
+can't be read, and 3 if the poem, or a message about what gave way or changed, couldn't be written.
+A closed pipe, as with `| head`, ends it with 141.
 
 ## What's proved, and what's tested
 The proofs cover every run of `fit` that doesn't crash. They take the columns that were measured for
@@ -97,6 +107,9 @@ the words, and the relationships that were found, as given.
 - One gives way only if no placing of the words has room for it, beside the pins, the phrases that
   stayed whole and the earlier relationships that were held. Nothing gives way at the width that's
   worked out for that message, or at any wider one. Phrases stay whole if they all can.
+- The steps that are listed as uneven are exactly those that came out so, and weren't released and
+  didn't give way. If there are any, the run only succeeds once a message about them has been
+  written.
 - A poem that already fits keeps each word in its column, and nothing gives way.
 - A poem is refused only if no placing of its words fits the page, meets the pins' conditions, and
   keeps words apart and lines in order. Such a placing exists at the width that's worked out for the

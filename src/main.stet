@@ -7,6 +7,7 @@ import ./own_alignment
 import ./poem { Poem, page_text }
 import ./reading { Reading }
 import ./report
+import ./spacing { Changes }
 
 // Fits a spatial poem to a narrower page, and keeps its shape.
 type Command =
@@ -61,9 +62,9 @@ fn tell(message: Str) { io.print_error("poemfit: {message}") }
 
 // Unlike `tell`, this fails if the message is lost. Any words of the poem in it must already be
 // safe to print, as those in a report's table are.
-fn warn(message: Str) {
+fn warn(message: Str, subject: Str) {
   if Stderr.write("poemfit: {message}\n") is not :done {
-    fail Stop { exit_code: output_lost, message: "the list of what gave way is incomplete" }
+    fail Stop { exit_code: output_lost, message: "the list of {subject} is incomplete" }
   }
 }
 
@@ -127,11 +128,39 @@ fn fit(take poem: Poem, options: FitOptions) {
     }
   }
 
+  // Either no spacing changed on that page, or the poet is told of all that did.
+  claim if succeeds {
+    any fitting.fit(asked, _) returned :fitted(columns, gave_way) {
+      Changes { uneven: [] }.are_of(asked, columns, gave_way)
+        or any report.spacing_changed(_, _, changes) returned message {
+          changes.are_of(asked, columns, gave_way)
+            and any Stderr.write(written) returned :done {
+              written == "poemfit: ".bytes + message.bytes + "\n".bytes
+            }
+        }
+    }
+  }
+
+  // Nothing is said to have changed that didn't, and the message is never empty.
+  claim before report.spacing_changed(described, _, changes) {
+    last fitting.fit(asked, _) returned :fitted(columns, gave_way)
+      and identical(described, asked)
+      and changes.are_of(asked, columns, gave_way)
+      and changes.uneven.size > 0
+  }
+
   request = request_for(poem, options)
   match fitting.fit(request, options.width) {
     :fitted(columns, gave_way) => {
       print(request.poem.write(columns))
-      if not gave_way.is_empty() { warn(report.gave_way(request, options.width, gave_way)) }
+      if not gave_way.is_empty() {
+        warn(report.gave_way(request, options.width, gave_way), "what gave way")
+      }
+
+      changes = Changes.of(request, columns, gave_way)
+      if not changes.is_empty() {
+        warn(report.spacing_changed(request, options.width, changes), "changed spacing")
+      }
     }
     :too_wide(narrowest) => fail Stop {
       exit_code: too_wide,

@@ -199,6 +199,19 @@ pub spec fn keeps_step(poem: Poem, left: Int, right: Int, may_drop: Bool, column
   }
 }
 
+// Two steps in a row were the same size, and no longer are.
+pub spec fn comes_out_uneven(poem: Poem, first_words: [Size], columns: [Int]) -> Bool {
+  any at in 2..first_words.size {
+    are_even_at(written(poem), first_words, at) and not are_even_at(columns, first_words, at)
+  }
+}
+
+spec fn are_even_at(columns: [Int], first_words: [Size], at: Int) -> Bool {
+  2 <= at < first_words.size
+    and step(columns, first_words[at - 2], first_words[at - 1])
+      == step(columns, first_words[at - 1], first_words[at])
+}
+
 // The steps are all one size, and some lines overlap.
 pub spec fn is_overlapping_stair(poem: Poem, first_words: [Size]) -> Bool {
   (every at in 1..first_words.size { is_like_first(poem, first_words, at) })

@@ -8,6 +8,7 @@ import ./own_alignment { BadAlignment }
 import ./poem { Poem, Unreadable }
 import ./reading { Reading }
 import ./relationship { Relationship }
+import ./spacing { Changes }
 
 pub fn unreadable(problem: Unreadable) -> Text {
   match problem {
@@ -69,6 +70,16 @@ pub fn gave_way(request: Request, width: Int, indexes: [Size]) -> Text {
     + "Nothing gives way at {fitting.width_for_everything(request)} columns."
 }
 
+pub fn spacing_changed(request: Request, width: Int, changes: Changes) -> Text {
+  var text = "to fit in {width.with_noun("column")}, some spacing changed:"
+  for index in changes.uneven {
+    lines = lines_of(request.poem, request.reading.relationships[index])
+    text.add("\n  {lines}: the even steps of {request.reading.names[index]} came out uneven")
+  }
+
+  text
+}
+
 pub fn too_wide(request: Request, width: Int, narrowest: Int) -> Text {
   blame = Blame.of(request, width)
   var text = "the poem doesn't fit in {width.with_noun("column")}.\n"
@@ -101,7 +112,7 @@ fn listing(poem: Poem, reading: Reading, indexes: [Size]) -> Text {
   var rows = List<List<Text>>()
   for index in indexes {
     relationship = reading.relationships[index]
-    lines = line_list(relationship.words.map(word => poem.words[word].line))
+    lines = lines_of(poem, relationship)
     rows.push(["  {reading.names[index]}", lines, describe(poem, relationship)])
   }
 
@@ -126,6 +137,10 @@ fn describe(poem: Poem, relationship: Relationship) -> Text {
     }
     :channel => "a white channel runs down before {words}"
   }
+}
+
+fn lines_of(poem: Poem, relationship: Relationship) -> Text {
+  line_list(relationship.words.map(word => poem.words[word].line))
 }
 
 // As in "lines 1, 3 and 5-8". The lines have to be in order.

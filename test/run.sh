@@ -61,6 +61,30 @@ if [ -w /dev/full ]; then
   expect_exit 0 sh -c '"$0" fit --width 38 poem 2> /dev/full' "$PROGRAM"
 fi
 
+# Nothing gives way here, but in each stanza the first stair comes out uneven.
+awk 'BEGIN {
+  for (stanza = 0; stanza < 1250; stanza++) {
+    print "the night nurse"
+    print "      walks the ward"
+    print "            and hums an old tune"
+    print ""
+    print "  hush"
+    print "   hush"
+    print "    hush"
+    print ""
+  }
+}' > poem
+
+expect_exit 0 "$PROGRAM" fit --width 26 poem
+expect_fitted 26
+expect_text err 'lines 9993-9995: the even steps of steps-'
+[ "$(grep -c 'came out uneven' err)" = 1250 ]
+[ "$(wc -l < err)" -eq 1251 ]
+
+if [ -w /dev/full ]; then
+  expect_exit 3 sh -c '"$0" fit --width 26 poem 2> /dev/full' "$PROGRAM"
+fi
+
 # One voice runs down all 80,000 lines. This takes under a second, but took minutes when each gap
 # pushed the whole voice to find that there was no room.
 awk 'BEGIN {
