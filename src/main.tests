@@ -195,6 +195,26 @@ test "uneven steps come after what gave way, and none is named in both" with sce
   })
 }
 
+const window = """
+                my window
+  the long grey    window
+                 and all the rain behind it
+
+  """
+
+test "words that are pulled apart are named" with scenarios {
+  stdout = " my            window\nthe long grey  window\n  and all the rain behind it\n"
+  stderr = """
+    poemfit: to fit in 28 columns, some spacing changed:
+      line 1: "my" and "window" were pulled apart
+
+    """
+  with_tool(() => {
+    expect run_command("fit --width 28 --pin align", input: window)
+      == CommandResult { stdout, stderr }
+  })
+}
+
 // The --pin and --release options that ask for a request's stances.
 fn options_for(request: Request) -> Text {
   pins = request.with_stance(:pinned).map(index => " --pin {request.reading.names[index]}")
