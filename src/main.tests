@@ -1,7 +1,7 @@
 // These tests run the real main on a simulated machine.
 import random
 import server/scenarios { CommandResult, run_command, start_command }
-import ./rules { Spot, random_request, random_stairs, spots, width_of }
+import ./rules { Spot, random_hanging_words, random_request, random_stairs, spots, width_of }
 
 fn with_tool(scene: fn()) {
   scenarios.run(main, autostart: false, files: [("poem.txt", "rain\n\tfalls\n")], scene)
@@ -253,6 +253,16 @@ fn check_spacing_is_told(input: Str, request: Request) -> Text {
     (gave_way, told) = run.stderr.cut_text(heading)
     (was, now) = (spots(input), spots(run.stdout))
     var changes = ""
+    for at in 1..was.size {
+      (left, right) = (was[at - 1], was[at])
+      if not right.is_first
+          and right.start - left.end == 1
+          and now[at].start - now[at - 1].end > 1 {
+        pair = "\"{left.word}\" and \"{right.word}\""
+        changes.add("  line {right.line + 1}: {pair} were pulled apart\n")
+      }
+    }
+
     for index, relationship in request.reading.relationships {
       name = request.reading.names[index]
       if relationship.kind == :steps
@@ -279,6 +289,17 @@ test "the poet is told of just the even steps that came out uneven" (seed: u32) 
     loop {
       text = random_stairs(edit rng)
       if check_spacing_is_told(text, random_request(text, edit rng)).contains("uneven") { break }
+    }
+  })
+}
+
+test "the poet is told of just the words that were pulled apart" (seed: u32) with scenarios {
+  var rng = random.new(seed)
+  with_tool(() => {
+    loop {
+      text = (if rng.below(2) == 0 { random_stairs(edit rng) } else { "" })
+        + random_hanging_words(edit rng)
+      if check_spacing_is_told(text, random_request(text, edit rng)).contains("pulled") { break }
     }
   })
 }

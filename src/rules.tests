@@ -115,6 +115,23 @@ pub fn random_stairs(edit rng: random.Rng) -> Text {
   text
 }
 
+// A word hangs under the middle of a phrase, so it may hold that half to the right. Below them is a
+// long line, which has to begin right of the phrase, and so pushes the other half to the left.
+pub fn random_hanging_words(edit rng: random.Rng) -> Text {
+  words = unusual_words.keys() + ["a", "long"]
+  var text = ""
+  for _ in 0..1 + rng.below(2) {
+    indent = " ".repeat(6 + rng.below(6))
+    head = List.filled_by(1 + rng.below(2), _ => words[rng.below(words.size)]).join(" ")
+    column = width_of(indent + head) + 1
+    text.add("{indent}{head} long{" ".repeat(1 + rng.below(3))}a\n")
+    text.add("{"a".repeat(column - 2 - rng.below(3)).pad_end(column)}b\n")
+    text.add("{indent} {"c".repeat(12 + rng.below(12))}\n\n\n")
+  }
+
+  text
+}
+
 pub fn random_request(text: Str, edit rng: random.Rng) -> Request {
   poem = Poem.read(text)
   reading = Reading.of(poem)
