@@ -6,9 +6,6 @@
   exact, and only refuses a poem that can't fit "under those conditions". So an unpinned one is held
   whenever there's room. Otherwise it gives way, the poem is still printed, and the command names
   it. `--pin all` makes the command refuse instead.
-- **Should the poet be told when a pin pulls a phrase apart?** Today "my window" can come out as
-  "my    window" with no message, if that's the only way to fit. Refusing instead would go against
-  the spec's narrowest width.
 - **How much should the reading find?** It's wary of chance, so it misses these, and even
   `--pin all` doesn't hold them. Finding them would also hold more that the poet never meant.
   - One or two gaps that carry a voice's gutter on down the page, or a second channel that shares a
@@ -30,8 +27,8 @@
 7. A poem that already fits keeps its spacing.
 8. A relationship gives way only if there's no room for it beside what ranks higher, and nothing
    gives way at the width that I'm then told of.
-9. If a fit succeeds, I've been told of all even steps that came out uneven, unless I released them.
-   I'm told of none that didn't.
+9. If a fit succeeds, I've been told of every phrase that was pulled apart, and of all even steps
+   that came out uneven unless I released them. I'm told of none that didn't happen.
 
 ## Other rules
 ### Reading the text
@@ -64,7 +61,7 @@
 - An `--align` is named own-1, own-2 and so on, and `--release all` leaves it pinned.
 
 ### Fitting
-- A phrase is only pulled apart if a pin leaves no other way to fit. That isn't reported.
+- A phrase is only pulled apart if a pin leaves no other way to fit.
 - Every straight stretch of a winding channel stays straight, even where two overlap. One that can't
   be made longer keeps two columns, if it had them.
 - A gap may grow, if that's what holds a relationship.

@@ -74,13 +74,18 @@ If the pins or the words themselves are too wide, no poem is printed.
     The narrowest width that works is 44.
 
 ## When spacing changes
-Steps come out uneven when two in a row were the same size, and on the card are not. That can happen
-even if they're pinned, since other lines may have to begin between theirs. The command says so on
-standard error, after any list of what gave way. It leaves out steps that are in that list, and those
-that were released.
+A poem can fit and still have its spacing spoiled, in two ways. The command names both on standard
+error, after any list of what gave way.
 
-    poemfit: to fit in 26 columns, some spacing changed:
-      lines 1-3: the even steps of steps-1 came out uneven
+    poemfit: to fit in 28 columns, some spacing changed:
+      line 1: "my" and "window" were pulled apart
+      lines 5-7: the even steps of steps-2 came out uneven
+
+- Two words are pulled apart if they had one column between them, and now have more. Each such pair
+  is listed, in reading order.
+- Steps come out uneven if two in a row were the same size, and now are not. That can happen even if
+  they're pinned, since other lines may have to begin between theirs. They're listed in the order of
+  `read`, unless they were released or are already listed as having given way.
 
 ## Exit codes
 The exit code is 0 if the poem was printed, 1 if it's too wide, 2 for a wrong option or input that
@@ -107,9 +112,9 @@ the words, and the relationships that were found, as given.
 - One gives way only if no placing of the words has room for it, beside the pins, the phrases that
   stayed whole and the earlier relationships that were held. Nothing gives way at the width that's
   worked out for that message, or at any wider one. Phrases stay whole if they all can.
-- The steps that are listed as uneven are exactly those that came out so, and weren't released and
-  didn't give way. If there are any, the run only succeeds once a message about them has been
-  written.
+- The changes of spacing that are found are exactly those described above, each once and in order.
+  If there are any, the run only succeeds once a message about them has been written. If there are
+  none, that message isn't made.
 - A poem that already fits keeps each word in its column, and nothing gives way.
 - A poem is refused only if no placing of its words fits the page, meets the pins' conditions, and
   keeps words apart and lines in order. Such a placing exists at the width that's worked out for the

@@ -131,7 +131,7 @@ fn fit(take poem: Poem, options: FitOptions) {
   // Either no spacing changed on that page, or the poet is told of all that did.
   claim if succeeds {
     any fitting.fit(asked, _) returned :fitted(columns, gave_way) {
-      Changes { uneven: [] }.are_of(asked, columns, gave_way)
+      Changes { pulled_apart: [], uneven: [] }.are_of(asked, columns, gave_way)
         or any report.spacing_changed(_, _, changes) returned message {
           changes.are_of(asked, columns, gave_way)
             and any Stderr.write(written) returned :done {
@@ -146,7 +146,7 @@ fn fit(take poem: Poem, options: FitOptions) {
     last fitting.fit(asked, _) returned :fitted(columns, gave_way)
       and identical(described, asked)
       and changes.are_of(asked, columns, gave_way)
-      and changes.uneven.size > 0
+      and changes.pulled_apart.size + changes.uneven.size > 0
   }
 
   request = request_for(poem, options)

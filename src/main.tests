@@ -215,6 +215,14 @@ test "words that are pulled apart are named" with scenarios {
   })
 }
 
+test "a word can't turn the message about it back to front" with scenarios {
+  with_tool(() => {
+    run = run_command("fit --width 28 --pin align", input: window.replace("my", "m\u{202e}y"))
+    expect run.stdout.starts_with(" m\u{202e}y  ")
+    expect run.stderr.ends_with("  line 1: \"m\u{fffd}y\" and \"window\" were pulled apart\n")
+  })
+}
+
 // The --pin and --release options that ask for a request's stances.
 fn options_for(request: Request) -> Text {
   pins = request.with_stance(:pinned).map(index => " --pin {request.reading.names[index]}")

@@ -72,6 +72,11 @@ pub spec fn is_joined(poem: Poem, columns: [Int], word: Int) -> Bool {
     and start(columns, word) <= end(poem, columns, word - 1) + 1
 }
 
+// Whether a word was one space after the word before it, and is now further from it.
+pub spec fn is_pulled_apart(poem: Poem, columns: [Int], word: Int) -> Bool {
+  is_joined(poem, written(poem), word) and not is_joined(poem, columns, word)
+}
+
 pub spec fn keeps_phrases(poem: Poem, columns: [Int]) -> Bool {
   every word in 0..poem.words.size {
     if is_joined(poem, written(poem), word) { is_joined(poem, columns, word) }

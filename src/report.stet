@@ -71,13 +71,20 @@ pub fn gave_way(request: Request, width: Int, indexes: [Size]) -> Text {
 }
 
 pub fn spacing_changed(request: Request, width: Int, changes: Changes) -> Text {
-  var text = "to fit in {width.with_noun("column")}, some spacing changed:"
-  for index in changes.uneven {
-    lines = lines_of(request.poem, request.reading.relationships[index])
-    text.add("\n  {lines}: the even steps of {request.reading.names[index]} came out uneven")
+  var rows = List<List<Text>>()
+  for word in changes.pulled_apart {
+    (left, right) = (request.poem.words[word - 1], request.poem.words[word])
+    rows.push(["  line {right.line + 1}: \"{left.text}\" and \"{right.text}\" were pulled apart"])
   }
 
-  text
+  for index in changes.uneven {
+    lines = lines_of(request.poem, request.reading.relationships[index])
+    rows.push(["  {lines}: the even steps of {request.reading.names[index]} came out uneven"])
+  }
+
+  // There's only one column, but a table makes the poem's words safe to print.
+  "to fit in {width.with_noun("column")}, some spacing changed:\n"
+    + unicode.format_table(rows, []).trim_end()
 }
 
 pub fn too_wide(request: Request, width: Int, narrowest: Int) -> Text {

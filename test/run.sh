@@ -85,6 +85,21 @@ if [ -w /dev/full ]; then
   expect_exit 3 sh -c '"$0" fit --width 26 poem 2> /dev/full' "$PROGRAM"
 fi
 
+# Each stanza has a phrase that the pins pull apart.
+awk 'BEGIN {
+  for (stanza = 0; stanza < 2500; stanza++) {
+    print "              my window"
+    print "the long grey    window"
+    print "               and all the rain behind it"
+    print ""
+  }
+}' > poem
+
+expect_exit 0 "$PROGRAM" fit --width 28 --pin align poem
+expect_fitted 28
+expect_text err 'line 9997: "my" and "window" were pulled apart'
+[ "$(grep -c 'were pulled apart' err)" = 2500 ]
+
 # One voice runs down all 80,000 lines. This takes under a second, but took minutes when each gap
 # pushed the whole voice to find that there was no room.
 awk 'BEGIN {
