@@ -1,7 +1,10 @@
 // These tests run the real main on a simulated machine.
 import random
 import server/scenarios { CommandResult, run_command, start_command }
-import ./rules { Spot, random_hanging_words, random_request, random_stairs, spots, width_of }
+import ./rules {
+  Spot, random_hanging_words, random_poem, random_request, random_stairs, random_unusual_poem,
+  spots, width_of, with_blanks,
+}
 
 fn with_tool(scene: fn()) {
   scenarios.run(main, autostart: false, files: [("poem.txt", "rain\n\tfalls\n")], scene)
@@ -341,6 +344,21 @@ test "blank characters separate words, and are written as plain spaces" with sce
   with_tool(() => {
     expect run_command("fit --width 16", input)
       == CommandResult { stdout: "rain\n      falls\n\n    on the  roof\n" }
+  })
+}
+
+test "blank characters get the same answers as plain spaces" (seed: u32) with scenarios {
+  var rng = random.new(seed)
+  plain = random_poem(edit rng) + random_unusual_poem(edit rng)
+  blank = with_blanks(plain, edit rng)
+  options = options_for(random_request(plain, edit rng))
+  trace(blank)
+  with_tool(() => {
+    expect run_command("read", input: blank) == run_command("read", input: plain)
+    for width in 1..=width_of(plain) {
+      command = "fit -w {width}{options}"
+      expect run_command(command, input: blank) == run_command(command, input: plain)
+    }
   })
 }
 

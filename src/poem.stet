@@ -212,17 +212,22 @@ pub fn Poem.write(self, columns: [Int]) -> Text {
 // The runs of characters that aren't white space, and aren't all invisible.
 spec fn words_in(text: Str) -> List<List<u8>> { ended_words(text.chars.remaining() + [' ']) }
 
+// White space is what Unicode calls so, and the Braille blank and two Hangul fillers.
+spec fn is_white(character: Char) -> Bool {
+  character.is_space() or Int(character) is 0x2800 | 0x3164 | 0xffa0
+}
+
 spec fn ended_words(characters: [Char]) -> List<List<u8>> {
   last = characters.last() else return []
   before = characters[..characters.size - 1]
-  ends_word = last.is_space() and ends_in_a_word(before)
+  ends_word = is_white(last) and ends_in_a_word(before)
   if ends_word { ended_words(before) + [last_letters(before)] } else { ended_words(before) }
 }
 
 // Whether anything can be seen after the last white space.
 spec fn ends_in_a_word(characters: [Char]) -> Bool {
   last = characters.last() else return false
-  if last.is_space() { return false }
+  if is_white(last) { return false }
   unicode.char_width(last) > 0
     or not unicode.is_default_ignorable(last)
     or ends_in_a_word(characters[..characters.size - 1])
@@ -231,7 +236,7 @@ spec fn ends_in_a_word(characters: [Char]) -> Bool {
 // What follows the last white space.
 spec fn last_letters(characters: [Char]) -> [u8] {
   last = characters.last() else return []
-  if last.is_space() {
+  if is_white(last) {
     []
   } else {
     last_letters(characters[..characters.size - 1]) + "{last}".bytes

@@ -15,7 +15,7 @@ import ./relationship { Relationship }
 const poems_per_run = 3
 
 // Words often begin on a multiple of four, so that every kind of relationship is common.
-fn random_poem(edit rng: random.Rng) -> Text {
+pub fn random_poem(edit rng: random.Rng) -> Text {
   var text = ""
   for _ in 0..rng.below(9) {
     var line = ""
@@ -55,7 +55,24 @@ const invisible: List<Text> = [
 
 const spaces: List<Text> = [" ", " ", "  ", "   ", "\t", "\u{a0}", "\u{2003}", "\u{3000}"]
 
-fn random_unusual_poem(edit rng: random.Rng) -> Text {
+// Rewrites some of a poem's spaces as blank characters that take the same columns.
+pub fn with_blanks(text: Str, edit rng: random.Rng) -> Text {
+  var rewritten = ""
+  for character in text.chars {
+    if character != ' ' {
+      rewritten.push_char(character)
+    } else if rewritten.ends_with(" ") and rng.below(2) == 0 {
+      _ = rewritten.pop()
+      rewritten.add("\u{3164}")
+    } else {
+      rewritten.add([" ", " ", "\u{2800}", "\u{ffa0}"][rng.below(4)])
+    }
+  }
+
+  rewritten
+}
+
+pub fn random_unusual_poem(edit rng: random.Rng) -> Text {
   words = unusual_words.keys() + ["a", "long", invisible[rng.below(invisible.size)]]
   var text = ""
   for _ in 0..rng.below(7) {
