@@ -12,9 +12,6 @@
     gap with the first.
   - A refrain in one column, more than four lines apart, with another phrase in that column between.
     `--align` can pin that.
-- **Are blank characters that aren't white space free space?** Some poets indent with the Braille
-  blank (U+2800) or the Hangul filler (U+3164). Today those are letters, so such an indent never
-  shrinks, and its line begins where the indent does.
 
 ## Rules that must always hold
 1. No word of mine is changed, dropped, reordered or moved to another line, and no two run together.
@@ -29,6 +26,8 @@
    gives way at the width that I'm then told of.
 9. If a fit succeeds, I've been told of every phrase that was pulled apart, and of all even steps
    that came out uneven unless I released them. I'm told of none that didn't happen.
+10. A poem with Braille blanks or Hangul fillers (U+2800, U+3164, U+FFA0) gets the same answer as
+    that poem with plain spaces in the same columns.
 
 ## Other rules
 ### Reading the text

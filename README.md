@@ -6,6 +6,9 @@ No word is changed or moved to another line. Print the result in a fixed-width f
 
 Build it with `stet release -o out/poemfit`. Both commands take a text file, or standard input.
 
+The Braille blank (U+2800) and two Hangul fillers (U+3164, U+FFA0) count as white space wherever they
+stand, and are printed as plain spaces. U+3164 takes two columns, and the others one.
+
 ## Fitting a poem
 This poem is 54 columns wide.
 
@@ -128,6 +131,8 @@ which it's only tested.
 tabs, wide and invisible characters, accents, two voices, winding channels and `--align`s.
 - Reading the command line and the file.
 - Measuring columns and telling which characters are invisible, which rely on the Unicode library.
+- That the three blank characters get the same answer as plain spaces. Only that they divide words is
+  proved.
 - Which texts and which `--align`s are refused.
 - Finding relationships, naming them and putting them in order, and all of `read`.
 - That a channel's straight stretches stay two columns wide, what's left of a relationship that gave

@@ -68,7 +68,7 @@ fn read_line(text: Str, line: Size) -> List<Word> {
 
     if has_no_place_on_a_line(character) { fail Unreadable.control_character(line, Int(character)) }
 
-    if not character.is_space() {
+    if not is_free_space(character) {
       letters.push_char(character)
       if not is_invisible(character) { is_word = true }
       continue
@@ -88,8 +88,14 @@ fn read_line(text: Str, line: Size) -> List<Word> {
   words
 }
 
+// Unicode doesn't count the Braille blank or the Hangul fillers as white space, but poems from the
+// web are often indented with them.
+fn is_free_space(character: Char) -> Bool {
+  character.is_space() or character is '\u{2800}' | '\u{3164}' | '\u{ffa0}'
+}
+
 fn space_width(space: Char, column: Size) -> Int {
-  claim if space.is_space() and not has_no_place_on_a_line(space) { result > 0 }
+  claim if is_free_space(space) and not has_no_place_on_a_line(space) { result > 0 }
 
   if space == '\t' { tab_stop - column % tab_stop } else { unicode.char_width(space) }
 }

@@ -6,11 +6,13 @@ fn rewritten(text: Str) -> Text {
 fn columns_of(text: Str) -> List<Int> { Poem.read(text).columns() }
 
 test columns_of {
-  "  rain   on glass"      => [2, 9, 12]
-  "a\tb\n\t\tc"            => [0, 8, 16]
-  "雨 rain"                => [0, 3]
-  "cafe\u{301} noir"       => [0, 5]
-  "\u{a0}\u{a0}a\u{3000}b" => [2, 5]
+  "  rain   on glass"           => [2, 9, 12]
+  "a\tb\n\t\tc"                 => [0, 8, 16]
+  "雨 rain"                     => [0, 3]
+  "cafe\u{301} noir"            => [0, 5]
+  "\u{a0}\u{a0}a\u{3000}b"      => [2, 5]
+  "\u{2800}a\u{3164}b\u{ffa0}c" => [1, 4, 6]
+  "\u{3164}\ta"                 => [8]
 }
 
 test rewritten {
@@ -21,6 +23,11 @@ test rewritten {
   "ab\tc\n   \n"       => "ab      c\n\n"
   "\u{200b} a\u{200f}" => " a\u{200f}\n"
   "\u{301} \u{200b}a"  => "\u{301} \u{200b}a\n"
+}
+
+test "other Braille patterns and Hangul fillers are still letters" {
+  text = "\u{2801} \u{115f} \u{115f}\u{1160} a\u{1160}b \u{3165} \u{ffa1}\n"
+  expect rewritten(text) == text
 }
 
 test "words are written at the columns that they're given" {
