@@ -1,18 +1,5 @@
 # Notes
 
-## Open questions about the spec
-- **What happens to a relationship that's neither pinned nor released, when the page is too narrow
-  for it?** The spec says that relationships are held, but only promises that *pinned* ones stay
-  exact, and only refuses a poem that can't fit "under those conditions". So an unpinned one is held
-  whenever there's room. Otherwise it gives way, the poem is still printed, and the command names
-  it. `--pin all` makes the command refuse instead.
-- **How much should the reading find?** It's wary of chance, so it misses these, and even
-  `--pin all` doesn't hold them. Finding them would also hold more that the poet never meant.
-  - One or two gaps that carry a voice's gutter on down the page, or a second channel that shares a
-    gap with the first.
-  - A refrain in one column, more than four lines apart, with another phrase in that column between.
-    `--align` can pin that.
-
 ## Rules that must always hold
 1. No word of mine is changed, dropped, reordered or moved to another line, and no two run together.
 2. A printed poem is never wider than the card.
@@ -71,3 +58,7 @@
   are held and the gaps have two columns. Pinning them doesn't promise that.
 - Each gap keeps two columns where there's room. The rest of the space is shared in proportion among
   indents, gaps and right margins. A poem is never stretched to fill a wider page.
+
+### Messages
+- Where a word is quoted in a list, a character that overrides the direction of text is shown as
+  U+FFFD. The printed poem keeps it.

@@ -6,8 +6,8 @@ No word is changed or moved to another line. Print the result in a fixed-width f
 
 Build it with `stet release -o out/poemfit`. Both commands take a text file, or standard input.
 
-The Braille blank (U+2800) and two Hangul fillers (U+3164, U+FFA0) count as white space wherever they
-stand, and are printed as plain spaces. U+3164 takes two columns, and the others one.
+The Braille blank (U+2800) and two Hangul fillers (U+3164, U+FFA0) count as white space wherever
+they stand, and are printed as plain spaces. U+3164 takes two columns, and the others one.
 
 ## Fitting a poem
 This poem is 54 columns wide.
@@ -50,9 +50,22 @@ This poem is 54 columns wide.
 | `steps` | Lines that each begin further to one side | A line that drops from the end of another still does. Other steps don't shrink below two columns |
 | `channel` | Gaps that run into each other down the page | Each gap keeps two columns, and it stays straight where it was |
 
+## What the reading misses
+Words often line up by chance, so the reading is wary, and it's known to miss these:
+- One or two gaps that carry a voice's gutter on down the page.
+- A second channel that shares a gap with the first, as where a channel forks.
+- A refrain in one column, more than four lines apart, with another phrase in that column between.
+
+What `read` doesn't list isn't held, even by `--pin all`, and you aren't told if it's lost.
+
+`--align` helps with the refrain. If it begins in column 27 of lines 1 and 10, `--align 1,10:27`
+keeps it in line. It helps less with the other two, since it pins words and not gaps. If the words
+after the gaps share a column, it keeps them in line, but a gap may still close to a single space.
+
 ## Pinning and releasing
-Each relationship is held if there's room. If there isn't, it gives way, and the command says so
-on standard error. Kinds nearer the top of the table get room first.
+Each relationship is held if there's room. If there isn't, and it isn't pinned, it gives way. The
+command names it on standard error, and still prints the poem, with exit code 0. Kinds nearer the
+top of the table get room first.
 
     $ out/poemfit fit examples/night-ward.txt --width 40 > card.txt
     poemfit: to fit in 40 columns, 1 relationship gave way:
@@ -131,8 +144,8 @@ which it's only tested.
 tabs, wide and invisible characters, accents, two voices, winding channels and `--align`s.
 - Reading the command line and the file.
 - Measuring columns and telling which characters are invisible, which rely on the Unicode library.
-- That the three blank characters get the same answer as plain spaces. Only that they divide words is
-  proved.
+- That the three blank characters get the same answer as plain spaces. Only that they divide words
+  is proved.
 - Which texts and which `--align`s are refused.
 - Finding relationships, naming them and putting them in order, and all of `read`.
 - That a channel's straight stretches stay two columns wide, what's left of a relationship that gave

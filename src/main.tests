@@ -131,6 +131,19 @@ test "the poet can pin an alignment that wasn't found" with scenarios {
   })
 }
 
+test "--pin all doesn't hold a refrain that the reading misses, and --align does" with scenarios {
+  (between, gap) = ("\n".repeat(5), " ".repeat(10))
+  input = "the ward is dark{gap}hush\n\n\nlamp{gap}            and so\n{between}"
+    + "morning{gap}         hush\n"
+  above = "the ward is dark  hush\n\n\nlamp              and so\n{between}"
+  with_tool(() => {
+    expect run_command("fit -w 24 --pin all", input)
+      == CommandResult { stdout: "{above}morning            hush\n" }
+    expect run_command("fit -w 24 --pin all --align 1,10:27", input)
+      == CommandResult { stdout: "{above}morning           hush\n" }
+  })
+}
+
 // The second stair has to begin between the first two lines of the first.
 const two_stairs = """
   the night nurse
