@@ -5,8 +5,8 @@
 2. A printed poem is never wider than the card.
 3. What I pin stays exact.
 4. A line that began to the right of another still does, whatever I release.
-5. My poem is refused only if it can't fit under rules 1 to 4, and then the width that I'm given
-   works, and no narrower one does.
+5. My poem is refused for its width only if it can't fit under rules 1 to 4, and then the width that
+   I'm given works, and no narrower one does.
 6. Unless I release it, no relationship is lost without my being told.
 7. A poem that already fits keeps its spacing.
 8. A relationship gives way only if there's no room for it beside what ranks higher, and nothing
@@ -15,6 +15,12 @@
    that came out uneven unless I released them. I'm told of none that didn't happen.
 10. A poem with Braille blanks or Hangul fillers (U+2800, U+3164, U+FFA0) gets the same answer as
     that poem with plain spaces in the same columns.
+11. No card is taller than I asked, and the cards in order have every line of words exactly once, as
+    it's printed without `--height` and `--cut`.
+12. Nothing that I pin, other than a margin, is split between cards unless I cut it myself. I'm told
+    of every cut through a relationship that isn't a margin and that I haven't released.
+13. My poem is refused for its height only if no way of cutting it works. The height that I'm then
+    given works, and no shorter one does.
 
 ## Other rules
 ### Reading the text
@@ -23,7 +29,8 @@
   words. All of it is written as plain spaces.
 - An invisible character, such as a zero-width space, is kept if it's part of a word. On its own it
   isn't a word, and is dropped. A lone accent is a word, though it takes no columns.
-- Blank lines are kept. Spaces at the end of a line are dropped, and every line ends with LF.
+- Blank lines are kept, except at the top and bottom of a card with `--height` or `--cut`. Spaces at
+  the end of a line are dropped, and every line ends with LF.
 - Text that isn't UTF-8, or has a control character or a Unicode line separator, is refused.
 
 ### Finding relationships
@@ -58,6 +65,14 @@
   are held and the gaps have two columns. Pinning them doesn't promise that.
 - Each gap keeps two columns where there's room. The rest of the space is shared in proportion among
   indents, gaps and right margins. A poem is never stretched to fill a wider page.
+
+### Cutting into cards
+- A relationship's first and last lines are those that `read` lists, so a cut just above or below a
+  voice doesn't go through it, though its gutter runs a line further.
+- `--cut` takes single lines, and not ranges. A wrong one is refused before the width or the height
+  is looked at, and only the first is named.
+- A refusal for height names every pin that ties together any two lines of a stretch that's too
+  tall, even a short pin that lies within a longer one. It names no others.
 
 ### Messages
 - Where a word is quoted in a list, a character that overrides the direction of text is shown as
