@@ -118,7 +118,7 @@ fn fit(take poem: Poem, options: FitOptions) {
   // What's printed is its words at the fitted columns, and if anything gave way, the poet is told.
   claim if succeeds {
     any fitting.fit(asked, _) returned :fitted(columns, gave_way) {
-      io.printed() == page_text(asked.poem, columns, asked.poem.line_count)
+      io.printed() == page_text(asked.poem, columns, 0, asked.poem.line_count)
         and (gave_way.size == 0 or any report.gave_way(_, _, named) returned message {
           named == gave_way
             and any Stderr.write(written) returned :done {

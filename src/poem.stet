@@ -187,19 +187,33 @@ pub fn Poem.columns(self) -> List<Int> { @words.map(word => Int(word.column)) }
 
 // Writes the poem with each word starting at its item of `columns`.
 pub fn Poem.write(self, columns: [Int]) -> Text {
-  claim result.bytes == page_text(self, columns, @line_count)
+  claim result.bytes == page_text(self, columns, 0, @line_count)
 
-  var text = "", line = 0, used = 0
-  for index, word in @words {
-    invariant if index == 0 {
-      line == 0 and used == 0
+  @write_lines(columns, 0, @line_count)
+}
+
+// The same, for just the lines `from..to`.
+pub fn Poem.write_lines(self, columns: [Int], from: Size, to: Size) -> Text {
+  require from <= to
+
+  claim result.bytes == page_text(self, columns, from, to)
+
+  start = @words.partition_point(word => word.line < from)
+  end = @words.partition_point(word => word.line < to)
+  proof skips_words(self, columns, from, 0, start)
+  var text = "", line = from, used = 0
+  for index in start..end {
+    invariant if index == start {
+      line == from and used == 0
     } else {
       line == @words[index - 1].line and used == columns[index - 1] + @words[index - 1].width
     }
 
-    invariant text.bytes == page_text(self, columns, line) + line_text(self, columns, line, index)
+    invariant text.bytes
+      == page_text(self, columns, from, line) + line_text(self, columns, line, index)
 
-    proof ends_lines(self, columns, index, line, word.line)
+    word = @words[index]
+    proof ends_lines(self, columns, index, from, line, word.line)
     if word.line > line {
       text.add("\n".repeat(word.line - line))
       line = word.line
@@ -211,8 +225,9 @@ pub fn Poem.write(self, columns: [Int]) -> Text {
     used = columns[index] + word.width
   }
 
-  proof ends_lines(self, columns, @words.size, line, @line_count)
-  text + "\n".repeat(@line_count - line)
+  proof ends_lines(self, columns, end, from, line, to)
+  proof skips_words(self, columns, to, 0, end)
+  text + "\n".repeat(to - line)
 }
 
 // The runs of characters that aren't white space, and aren't all invisible.
@@ -261,13 +276,15 @@ proof fn adds_line(words: [Word], found: [Word], line: Int) {
   claim every done in 0..line { spelled_on(words + found, done) == spelled_on(words, done) }
 }
 
-// The first `line_count` lines of a page that has the poem's words at these columns.
-pub spec fn page_text(poem: Poem, columns: [Int], line_count: Int) -> [u8] {
-  decreases line_count
+// The lines `from..to` of a page that has the poem's words at these columns.
+pub spec fn page_text(poem: Poem, columns: [Int], from: Int, to: Int) -> [u8] {
+  decreases to - from
 
-  if line_count <= 0 { return [] }
-  line = line_count - 1
-  page_text(poem, columns, line) + line_text(poem, columns, line, poem.words.size) + "\n".bytes
+  if to <= from { return [] }
+  line = to - 1
+  page_text(poem, columns, from, line)
+    + line_text(poem, columns, line, poem.words.size)
+    + "\n".bytes
 }
 
 // Those of the first `count` words that belong on `line`, each after the spaces that bring it to
@@ -302,19 +319,19 @@ proof fn skips_words(poem: Poem, columns: [Int], line: Int, from: Int, to: Int) 
 }
 
 // The first `count` words reach down to `line`, and the rest begin no higher than `next`.
-proof fn ends_lines(poem: Poem, columns: [Int], count: Int, line: Int, next: Int) {
-  require 0 <= count <= poem.words.size, 0 <= line <= next
+proof fn ends_lines(poem: Poem, columns: [Int], count: Int, from: Int, line: Int, next: Int) {
+  require 0 <= count <= poem.words.size, 0 <= from <= line <= next
   require every i in 0..count { poem.words[i].line <= line }
   require every i in count..poem.words.size { poem.words[i].line >= next }
   decreases next
 
-  claim page_text(poem, columns, next) + line_text(poem, columns, next, count)
-    == page_text(poem, columns, line)
+  claim page_text(poem, columns, from, next) + line_text(poem, columns, next, count)
+    == page_text(poem, columns, from, line)
       + line_text(poem, columns, line, count)
       + "\n".repeat(next - line).bytes
 
   if line < next {
-    ends_lines(poem, columns, count, line, next - 1)
+    ends_lines(poem, columns, count, from, line, next - 1)
     skips_words(poem, columns, next - 1, count, poem.words.size)
     skips_words(poem, columns, next, 0, count)
   }

@@ -45,3 +45,12 @@ test "text whose words can't be placed is refused" {
   expect Poem.read("a\rb") fails :control_character(0, 0x0d)
   expect Poem.read("a\u{2028}b") fails :control_character(0, 0x2028)
 }
+
+test "some lines can be written without the rest" {
+  poem = Poem.read("a  b\n\n  c\nd\n\n")
+  columns = [0, 2, 1, 0]
+  expect poem.write_lines(columns, 0, 1) == "a b\n"
+  expect poem.write_lines(columns, 1, 3) == "\n c\n"
+  expect poem.write_lines(columns, 2, 5) == " c\nd\n\n"
+  expect poem.write_lines(columns, 2, 2) == ""
+}
