@@ -1,10 +1,13 @@
 // The command line, the input and the output. No other module uses a port.
 import cli
 import io
+import ./cards
 import ./choices
+import ./cutting { Wishes }
 import ./fitting { Request }
 import ./own_alignment
-import ./poem { Poem, page_text }
+import ./own_cuts
+import ./poem { Poem }
 import ./reading { Reading }
 import ./report
 import ./spacing { Changes }
@@ -19,6 +22,7 @@ data FitOptions {
   pin: List<Text>,      // never let these give way: a name (align-2), a kind (align) or all
   release: List<Text>,  // don't hold these
   align: List<Text>,    // pin the words in one column of some lines, as in 3,5-8:12
+  cut: List<Text>,      // begin new cards at these lines, as in 7,13
 }
 
 type Width = Int where it >= 1, "has to be at least 1"
@@ -29,7 +33,8 @@ FitOptions is cli.Cli {
   width as "-w --width COLUMNS",
   pin as "-p --pin NAMES",
   release as "-r --release NAMES",
-  align as "-a --align LINES:COLUMN"
+  align as "-a --align LINES:COLUMN",
+  cut as "--cut LINES"
 }
 
 const too_wide: u8 = 1
@@ -105,6 +110,19 @@ fn request_for(take poem: Poem, options: FitOptions) -> Request {
   Request { poem, reading, stances }
 }
 
+fn wishes_for(poem: Poem, options: FitOptions) -> Wishes {
+  var cuts = Set<Size>()
+  for written in options.cut {
+    lines = own_cuts.lines(poem, written) catch e {
+      fail Stop { exit_code: bad_request, message: report.bad_cut(written, e) }
+    }
+
+    cuts.extend(lines)
+  }
+
+  Wishes { own_cuts: cuts }
+}
+
 fn fit(take poem: Poem, options: FitOptions) {
   // The poem that's fitted is the poet's, with the poet's choices and width.
   claim before fitting.fit(asked, width) {
@@ -118,7 +136,7 @@ fn fit(take poem: Poem, options: FitOptions) {
   // What's printed is its words at the fitted columns, and if anything gave way, the poet is told.
   claim if succeeds {
     any fitting.fit(asked, _) returned :fitted(columns, gave_way) {
-      io.printed() == page_text(asked.poem, columns, 0, asked.poem.line_count)
+      (any cutting.cut(_, _) returned cut { io.printed() == cut.text(asked.poem, columns) })
         and (gave_way.size == 0 or any report.gave_way(_, _, named) returned message {
           named == gave_way
             and any Stderr.write(written) returned :done {
@@ -150,9 +168,14 @@ fn fit(take poem: Poem, options: FitOptions) {
   }
 
   request = request_for(poem, options)
+  cut = cutting.cut(request, wishes_for(request.poem, options))
   match fitting.fit(request, options.width) {
     :fitted(columns, gave_way) => {
-      print(request.poem.write(columns))
+      print(match cut {
+        :whole => request.poem.write(columns)
+        :cut(chosen) => cards.write(request.poem, columns, chosen)
+      })
+
       if not gave_way.is_empty() {
         warn(report.gave_way(request, options.width, gave_way), "what gave way")
       }

@@ -401,3 +401,59 @@ test "the README's poem fits a card with its whole shape" with scenarios {
     expect run_command("fit --width 44", input: night_ward) == CommandResult { stdout }
   })
 }
+
+const two_voices = """
+  I count the drips         I count the miles
+  each a small clock        each a white line
+  I will not ask            I will not say
+
+  the lamp is low           the road is wet
+  a trolley passes          one lorry passes
+  someone is singing        nobody sings
+
+  come soon                 nearly there
+  my door is open           your light is on
+  I am awake                so am I
+
+  """
+
+const two_voices_on_cards = """
+  I count the drips    I count the miles
+  each a small clock   each a white line
+  I will not ask       I will not say
+  \u{c}the lamp is low      the road is wet
+  a trolley passes     one lorry passes
+  someone is singing   nobody sings
+  \u{c}come soon            nearly there
+  my door is open      your light is on
+  I am awake           so am I
+
+  """
+
+test "the poet's own cuts begin cards, in any order, even through a pin" with scenarios {
+  cuts = each("--cut 9,5", "--cut 5 --cut 9,5")
+  with_tool(() => {
+    expect run_command("fit --width 38 --pin voices {cuts}", input: two_voices)
+      == CommandResult { stdout: two_voices_on_cards }
+  })
+}
+
+test "blank lines are dropped from the ends of a card, and stay inside it" with scenarios {
+  with_tool(() => {
+    expect run_command("fit -w 9 --cut 7", input: "\na\n\nb\n\n\nc\n\n").stdout
+      == "a\n\nb\n\u{c}c\n"
+  })
+}
+
+test "a cut that can't begin a card is refused, even if the poem is too wide" with scenarios {
+  (cut, reason) = each(
+    ("4", "line 4 is blank"),
+    ("5,12", "the poem has no line 12"),
+    ("1", "line 1 already begins the first card"),
+    ("5-9", "give the poem's lines by number, as in 7,13"),
+  )
+  with_tool(() => {
+    expect run_command("fit --width {each(38, 5)} --cut {cut}", input: two_voices)
+      == bad_request_result("--cut {cut}: {reason}")
+  })
+}

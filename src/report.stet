@@ -5,6 +5,7 @@ import ./choices { BadChoice }
 import ./fitting { Request }
 import ./lists { runs }
 import ./own_alignment { BadAlignment }
+import ./own_cuts { BadCut }
 import ./poem { Poem, Unreadable }
 import ./reading { Reading }
 import ./relationship { Relationship }
@@ -34,6 +35,17 @@ pub fn bad_alignment(written: Str, problem: BadAlignment) -> Text {
   }
 
   "--align {written}: {reason}"
+}
+
+pub fn bad_cut(written: Str, problem: BadCut) -> Text {
+  reason = match problem {
+    :malformed => "give the poem's lines by number, as in 7,13"
+    :no_such_line(line) => "the poem has no line {line}"
+    :blank(line) => "line {line} is blank"
+    :at_the_top(line) => "line {line} already begins the first card"
+  }
+
+  "--cut {written}: {reason}"
 }
 
 // The poem under a ruler, and then its relationships.
