@@ -18,6 +18,9 @@ pub fn divided(poem: Poem, is_cut: [Bool]) -> List<Card> {
   cards
 }
 
+// Whether a cut between these two has words on both sides of it.
+pub fn Card.runs_into(self, next: Card) -> Bool { next.first == @last + 1 }
+
 // Writes the cards, with a form feed between each and the next.
 pub fn write(poem: Poem, columns: [Int], cards: [Card]) -> Text {
   claim result.bytes == cards_text(poem, columns, cards)

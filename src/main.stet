@@ -11,6 +11,7 @@ import ./poem { Poem }
 import ./reading { Reading }
 import ./report
 import ./spacing { Changes }
+import ./spans
 
 // Fits a spatial poem to a narrower page, and keeps its shape.
 type Command =
@@ -183,6 +184,10 @@ fn fit(take poem: Poem, options: FitOptions) {
       changes = Changes.of(request, columns, gave_way)
       if not changes.is_empty() {
         warn(report.spacing_changed(request, options.width, changes), "changed spacing")
+      }
+
+      if cut is :cut(chosen) and chosen.size > 1 {
+        warn(report.on_cards(request.reading, chosen, spans.cut_before(request, chosen)), "cards")
       }
     }
     :too_wide(narrowest) => fail Stop {

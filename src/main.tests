@@ -172,19 +172,20 @@ test "even steps that come out uneven are named, unless they're released" with s
   })
 }
 
-test "uneven steps come after what gave way, and none is named in both" with scenarios {
-  input = """
-    The nurse comes in
-                        with the morning light
-                                            and a paper cup.
-    I had been dreaming
-                        of my father's boat
-                                            and its red sail.
-    Drink, she says,
-                        and I do,
-                                            the whole grey sea.
+const three_stairs = """
+  The nurse comes in
+                      with the morning light
+                                          and a paper cup.
+  I had been dreaming
+                      of my father's boat
+                                          and its red sail.
+  Drink, she says,
+                      and I do,
+                                          the whole grey sea.
 
-    """
+  """
+
+test "uneven steps come after what gave way, and none is named in both" with scenarios {
   stdout = """
     The nurse comes in
                      with the morning light
@@ -207,7 +208,7 @@ test "uneven steps come after what gave way, and none is named in both" with sce
 
     """
   with_tool(() => {
-    expect run_command("fit --width 48", input) == CommandResult { stdout, stderr }
+    expect run_command("fit --width 48", input: three_stairs) == CommandResult { stdout, stderr }
   })
 }
 
@@ -430,11 +431,19 @@ const two_voices_on_cards = """
 
   """
 
+const two_voices_told = """
+  poemfit: the poem is on 3 cards:
+    card 1: lines 1-3
+    card 2: lines 5-7; cuts voices-1
+    card 3: lines 9-11; cuts voices-1
+
+  """
+
 test "the poet's own cuts begin cards, in any order, even through a pin" with scenarios {
   cuts = each("--cut 9,5", "--cut 5 --cut 9,5")
   with_tool(() => {
     expect run_command("fit --width 38 --pin voices {cuts}", input: two_voices)
-      == CommandResult { stdout: two_voices_on_cards }
+      == CommandResult { stdout: two_voices_on_cards, stderr: two_voices_told }
   })
 }
 
@@ -455,5 +464,37 @@ test "a cut that can't begin a card is refused, even if the poem is too wide" wi
   with_tool(() => {
     expect run_command("fit --width {each(38, 5)} --cut {cut}", input: two_voices)
       == bad_request_result("--cut {cut}: {reason}")
+  })
+}
+
+test "a card's row names what's cut, the poet's alignments first, and no margin" with scenarios {
+  input = "Title\n\n{two_voices}"
+  (options, names) = each(
+    ("--pin margin --align 3-4:1", "own-1, voices-1"),
+    ("--align 3-4:1 --release own", "voices-1"),
+    ("--align 3-4:1 --release all", "own-1"),
+  )
+  with_tool(() => {
+    expect run_command("fit -w 50 --cut 3,4 {options}", input).stderr == """
+      poemfit: the poem is on 3 cards:
+        card 1: line 1
+        card 2: line 3
+        card 3: lines 4-13; begins inside a stanza; cuts {names}
+
+      """
+  })
+}
+
+test "the list of cards comes last, and names a relationship that gave way" with scenarios {
+  cards_told = """
+    poemfit: the poem is on 2 cards:
+      card 1: lines 1-4
+      card 2: lines 5-9; begins inside a stanza; cuts steps-2
+
+    """
+  with_tool(() => {
+    others = run_command("fit -w 48", input: three_stairs).stderr
+    expect others.contains("gave way:\n  steps-2 ") and others.contains("some spacing changed")
+    expect run_command("fit -w 48 --cut 5", input: three_stairs).stderr == others + cards_told
   })
 }

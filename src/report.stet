@@ -1,6 +1,7 @@
 // All that the command says about a poem. Here, lines and columns count from 1.
 import unicode
 import ./blame { Blame, LongLine }
+import ./cards { Card }
 import ./choices { BadChoice }
 import ./fitting { Request }
 import ./lists { runs }
@@ -97,6 +98,25 @@ pub fn spacing_changed(request: Request, width: Int, changes: Changes) -> Text {
   // There's only one column, but a table makes the poem's words safe to print.
   "to fit in {width.with_noun("column")}, some spacing changed:\n"
     + unicode.format_table(rows, []).trim_end()
+}
+
+// `cut_before` has, for each card, the relationships that the cut before it goes through.
+pub fn on_cards(reading: Reading, cards: [Card], cut_before: [List<Size>]) -> Text {
+  var text = "the poem is on {cards.size} cards:"
+  for at, card in cards {
+    text.add("\n  card {at + 1}: {line_range(card)}")
+    if at > 0 and cards[at - 1].runs_into(card) { text.add("; begins inside a stanza") }
+    if not cut_before[at].is_empty() {
+      text.add("; cuts {cut_before[at].map(index => reading.names[index]).join(", ")}")
+    }
+  }
+
+  text
+}
+
+fn line_range(card: Card) -> Text {
+  (first, last) = (card.first + 1, card.last + 1)
+  if first == last { "line {first}" } else { "lines {first}-{last}" }
 }
 
 pub fn too_wide(request: Request, width: Int, narrowest: Int) -> Text {
