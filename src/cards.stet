@@ -4,6 +4,8 @@ import ./poem { Poem, page_text }
 // The lines from `first` to `last`, including both. Those two have words.
 pub data Card { first: Size, last: Size }
 
+pub fn Card.height(self) -> Int { @last - @first + 1 }
+
 // Puts the poem's words on cards, beginning a new one at each line of words that `is_cut` marks.
 pub fn divided(poem: Poem, is_cut: [Bool]) -> List<Card> {
   var cards = List<Card>()

@@ -23,10 +23,12 @@ data FitOptions {
   pin: List<Text>,      // never let these give way: a name (align-2), a kind (align) or all
   release: List<Text>,  // don't hold these
   align: List<Text>,    // pin the words in one column of some lines, as in 3,5-8:12
+  height: Height?,      // cut the poem into cards of at most this many lines
   cut: List<Text>,      // begin new cards at these lines, as in 7,13
 }
 
 type Width = Int where it >= 1, "has to be at least 1"
+type Height = Int where it >= 1, "has to be at least 1"
 
 Command is cli.Cli
 
@@ -35,10 +37,11 @@ FitOptions is cli.Cli {
   pin as "-p --pin NAMES",
   release as "-r --release NAMES",
   align as "-a --align LINES:COLUMN",
+  height as "--height LINES",
   cut as "--cut LINES"
 }
 
-const too_wide: u8 = 1
+const no_fit: u8 = 1
 const bad_request: u8 = 2
 const output_lost: u8 = 3
 
@@ -121,7 +124,7 @@ fn wishes_for(poem: Poem, options: FitOptions) -> Wishes {
     cuts.extend(lines)
   }
 
-  Wishes { own_cuts: cuts }
+  Wishes { height: options.height, own_cuts: cuts }
 }
 
 fn fit(take poem: Poem, options: FitOptions) {
@@ -169,12 +172,17 @@ fn fit(take poem: Poem, options: FitOptions) {
   }
 
   request = request_for(poem, options)
-  cut = cutting.cut(request, wishes_for(request.poem, options))
+  wishes = wishes_for(request.poem, options)
+  cut = cutting.cut(request, wishes)
   match fitting.fit(request, options.width) {
     :fitted(columns, gave_way) => {
       print(match cut {
         :whole => request.poem.write(columns)
         :cut(chosen) => cards.write(request.poem, columns, chosen)
+        :too_tall(height, shortest) => fail Stop {
+          exit_code: no_fit,
+          message: report.too_tall(height, shortest),
+        }
       })
 
       if not gave_way.is_empty() {
@@ -190,9 +198,11 @@ fn fit(take poem: Poem, options: FitOptions) {
         warn(report.on_cards(request.reading, chosen, spans.cut_before(request, chosen)), "cards")
       }
     }
-    :too_wide(narrowest) => fail Stop {
-      exit_code: too_wide,
-      message: report.too_wide(request, options.width, narrowest),
+    :too_wide(narrowest) => {
+      refusal = report.too_wide(request, options.width, narrowest)
+      :too_tall(height, shortest) = cut else fail Stop { exit_code: no_fit, message: refusal }
+      tell(refusal)
+      fail Stop { exit_code: no_fit, message: report.too_tall(height, shortest) }
     }
   }
 }

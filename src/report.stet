@@ -137,6 +137,11 @@ pub fn too_wide(request: Request, width: Int, narrowest: Int) -> Text {
   text + "The narrowest width that works is {narrowest}."
 }
 
+pub fn too_tall(height: Int, shortest: Int) -> Text {
+  "the poem doesn't fit on cards of {height.with_noun("line")}.\n"
+    + "The shortest height that works is {shortest}."
+}
+
 fn describe_long_line(long_line: LongLine, blame: Blame) -> Text {
   words = "line {long_line.line + 1} needs {long_line.width.with_noun("column")} for its words"
   if long_line.indent == 0 { return words }

@@ -20,6 +20,28 @@ pub fn counted(request: Request) -> List<Span> {
   spans
 }
 
+pub fn pinned(request: Request) -> List<Span> {
+  counted(request).filter(span => request.stances[span.index] == :pinned)
+}
+
+// For each line, how many of the spans a cut there goes through.
+pub fn crossings(spans: [Span], line_count: Size) -> List<Int> {
+  // How many more spans begin on each line than end on it.
+  var changes = List.filled(line_count, 0)
+  for span in spans {
+    changes[span.first] += 1
+    changes[span.last] -= 1
+  }
+
+  var counts = List<Int>(), open = 0
+  for change in changes {
+    counts.push(open)
+    open += change
+  }
+
+  counts
+}
+
 // For each card, the relationships that the cut before it goes through.
 pub fn cut_before(request: Request, cards: [Card]) -> List<List<Size>> {
   var found = List.filled(cards.size, List<Size>())
