@@ -71,8 +71,8 @@
   voice doesn't go through it, though its gutter runs a line further.
 - `--cut` takes single lines, and not ranges. A wrong one is refused before the width or the height
   is looked at, and only the first is named.
-- A refusal for height names every pin that ties together any two lines of a stretch that's too
-  tall, even a short pin that lies within a longer one. It names no others.
+- A refusal for height names the pins that tie together a stretch that's too tall. One that lies
+  within a longer one is only named if such shorter pins make it too tall by themselves.
 
 ### Messages
 - Where a word is quoted in a list, a character that overrides the direction of text is shown as

@@ -1,8 +1,10 @@
-// Works out what makes a poem too wide.
+// Works out what makes a poem too wide, or too tall.
 import ./board { Board }
+import ./cutting
 import ./fitting { Request }
 import ./poem { Poem }
 import ./promises { Frame, Layout, Pins }
+import ./spans { Span }
 
 // A line that's too wide even with nothing pinned. Its words take `width` columns when they're
 // closed up, and it has to begin `indent` columns in, to stay right of the lines that began left
@@ -81,4 +83,35 @@ fn with_rivals(request: Request, board: Board, suspects: [Size]) -> List<Size> {
   }
 
   blamed.keys().sorted()
+}
+
+// The pins that hold more lines together than a card has. One that lies within a longer one adds no
+// lines to it, so it's only to blame if the shorter pins are too tall by themselves.
+pub fn tall_pins(request: Request, own_cuts: Set<Size>, height: Int) -> List<Size> {
+  suspects = in_tall_blocks(request.poem, spans.pinned(request), own_cuts, height)
+  var outer = List<Span>(), inner = List<Span>()
+  for pin in suspects.sorted_by(pin => (pin.first, -Int(pin.last))) {
+    if outer.last() is some(above) and lies_within(pin, above) {
+      inner.push(pin)
+    } else {
+      outer.push(pin)
+    }
+  }
+
+  (outer + in_tall_blocks(request.poem, inner, own_cuts, height)).map(pin => pin.index).sorted()
+}
+
+fn lies_within(pin: Span, other: Span) -> Bool {
+  other.first <= pin.first
+    and pin.last <= other.last
+    and pin.last - pin.first < other.last - other.first
+}
+
+// Those of the pins that tie together two lines of a block that they make too tall.
+fn in_tall_blocks(poem: Poem, pins: [Span], own_cuts: Set<Size>, height: Int) -> List<Span> {
+  tall = cutting.blocks_of(poem, pins, own_cuts).filter(block => block.height() > height)
+  pins.filter(pin => {
+    tall.get(tall.partition_point(block => block.last <= pin.first)) is some(block)
+      and block.first < pin.last
+  })
 }

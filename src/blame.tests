@@ -33,3 +33,24 @@ test "pins that are only too wide together are all blamed, and releasing one is 
     all_pinned(["aaaa  b", "c     dddd  e", "ffffffff    gggg  h", "iiiiiiiiiiii      jjjj"])
   expect blamed(request, 18) == ("align-1 align-2 align-3", "align-3")
 }
+
+// The names of the pins that are too tall, in a poem of nine lines with only these pinned.
+fn too_tall(aligned: [List<Size>], own_cuts: [Size], height: Int) -> Text {
+  poem = Poem.read("a\n".repeat(9))
+  reading = Reading.of(poem, aligned)
+  request = Request { poem, reading, stances: choices.stances(reading, ["all"], []) }
+  tall_pins(request, Set.of(own_cuts), height).map(pin => reading.names[pin]).join(" ")
+}
+
+test "pins that are only too tall together are all blamed, and their neighbors aren't" {
+  expect too_tall([[0, 1], [2, 4], [4, 6], [7, 8]], [], 3) == "own-2 own-3"
+}
+
+test "a pin within a longer one is only blamed if it would still be too tall" {
+  expect too_tall([[0, 8], [0, 8], [1, 2], [3, 5], [5, 7]], [], 4) == "own-1 own-2 own-4 own-5"
+  expect too_tall([[0, 8], [0, 8], [1, 2], [3, 5], [5, 7]], [], 5) == "own-1 own-2"
+}
+
+test "a pin isn't blamed for lines that the poet has cut it from" {
+  expect too_tall([[0, 2], [2, 6], [6, 8]], [2, 7], 3) == "own-2"
+}

@@ -174,17 +174,22 @@ fn fit(take poem: Poem, options: FitOptions) {
   request = request_for(poem, options)
   wishes = wishes_for(request.poem, options)
   cut = cutting.cut(request, wishes)
-  match fitting.fit(request, options.width) {
-    :fitted(columns, gave_way) => {
-      print(match cut {
-        :whole => request.poem.write(columns)
-        :cut(chosen) => cards.write(request.poem, columns, chosen)
-        :too_tall(height, shortest) => fail Stop {
-          exit_code: no_fit,
-          message: report.too_tall(height, shortest),
-        }
-      })
+  fitted = fitting.fit(request, options.width)
+  if cut is :too_tall(height, shortest) {
+    if fitted is :too_wide(narrowest) { tell(report.too_wide(request, options.width, narrowest)) }
+    message = report.too_tall(request, wishes.own_cuts, height, shortest)
+    fail Stop { exit_code: no_fit, message }
+  }
 
+  match fitted {
+    :fitted(columns, gave_way) => {
+      page = if cut is :cut(chosen) {
+        cards.write(request.poem, columns, chosen)
+      } else {
+        request.poem.write(columns)
+      }
+
+      print(page)
       if not gave_way.is_empty() {
         warn(report.gave_way(request, options.width, gave_way), "what gave way")
       }
@@ -198,11 +203,9 @@ fn fit(take poem: Poem, options: FitOptions) {
         warn(report.on_cards(request.reading, chosen, spans.cut_before(request, chosen)), "cards")
       }
     }
-    :too_wide(narrowest) => {
-      refusal = report.too_wide(request, options.width, narrowest)
-      :too_tall(height, shortest) = cut else fail Stop { exit_code: no_fit, message: refusal }
-      tell(refusal)
-      fail Stop { exit_code: no_fit, message: report.too_tall(height, shortest) }
+    :too_wide(narrowest) => fail Stop {
+      exit_code: no_fit,
+      message: report.too_wide(request, options.width, narrowest),
     }
   }
 }

@@ -594,6 +594,8 @@ test "the height has to be a whole number, and positive" with scenarios {
 test "the shortest height that works allows for the poet's own cuts" with scenarios {
   stderr = """
     poemfit: the poem doesn't fit on cards of 6 lines.
+    These pins make it too tall:
+      voices-1  lines 1-3, 5-7 and 9-11  a parallel voice runs down column 27: "I", "each", "I" and 6 more
     The shortest height that works is 7.
 
     """

@@ -1,6 +1,6 @@
 // All that the command says about a poem. Here, lines and columns count from 1.
 import unicode
-import ./blame { Blame, LongLine }
+import ./blame { Blame, LongLine, tall_pins }
 import ./cards { Card }
 import ./choices { BadChoice }
 import ./fitting { Request }
@@ -137,8 +137,10 @@ pub fn too_wide(request: Request, width: Int, narrowest: Int) -> Text {
   text + "The narrowest width that works is {narrowest}."
 }
 
-pub fn too_tall(height: Int, shortest: Int) -> Text {
+pub fn too_tall(request: Request, own_cuts: Set<Size>, height: Int, shortest: Int) -> Text {
   "the poem doesn't fit on cards of {height.with_noun("line")}.\n"
+    + "These pins make it too tall:\n"
+    + listing(request.poem, request.reading, tall_pins(request, own_cuts, height))
     + "The shortest height that works is {shortest}."
 }
 
