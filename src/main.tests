@@ -1,9 +1,10 @@
 // These tests run the real main on a simulated machine.
 import random
 import server/scenarios { CommandResult, run_command, start_command }
+import ./every_way { Job, lines_of_words, ties_of }
 import ./rules {
   Spot, random_hanging_words, random_poem, random_request, random_stairs, random_unusual_poem,
-  spots, width_of, with_blanks,
+  random_align, random_voices, spots, width_of, with_blanks,
 }
 
 fn with_tool(scene: fn()) {
@@ -615,5 +616,93 @@ test "a poem that's too wide and too tall gets both refusals" with scenarios {
     expect run_command("fit -w 10 --pin all --height 2", input: aligned) == too_wide
     expect run_command("fit -w 10 --pin all --height 1", input: aligned)
       == CommandResult { exit_code: 1, stderr: too_wide.stderr + too_tall.stderr }
+  })
+}
+
+// Up to eleven lines of words, which is as many as the model can quickly try every way of cutting.
+fn random_stanzas(edit rng: random.Rng) -> Text {
+  var source = ""
+  for _ in 0..3 {
+    source.add(match rng.below(4) {
+      0 => random_voices(edit rng)
+      1 => random_unusual_poem(edit rng)
+      else => random_poem(edit rng)
+    })
+  }
+
+  lines = source.lines().filter(line => not spots(line).is_empty())
+  lines.first_items(11)
+    .map(line => ["", "", "", "", "\n", "\n\n"][rng.below(6)] + "{line}\n")
+    .join("")
+}
+
+// Some --aligns, pins and releases, and the options that ask for them.
+fn random_choices(text: Str, edit rng: random.Rng) -> (Request, Text) {
+  var own = List<List<Size>>(), options = ""
+  for _ in 0..rng.below(3) {
+    (written, words) = random_align(spots(text), edit rng) else continue
+    own.push(words)
+    options.add(" --align {written}")
+  }
+
+  poem = Poem.read(text)
+  reading = Reading.of(poem, own)
+  var stances = List<fitting.Stance>()
+  pin_odds = rng.below(3)
+  for found in reading.relationships {
+    unpinned: fitting.Stance = if rng.below(5) == 0 or found.kind == :own {
+      :released
+    } else {
+      :held
+    }
+
+    stances.push(if rng.below(4) < pin_odds { :pinned } else { unpinned })
+  }
+
+  request = Request { poem, reading, stances }
+  (request, options + options_for(request))
+}
+
+// A refusal gives the shortest height, and releasing the pins that it names is enough.
+fn check_too_tall(job: Job, run: CommandResult, height: Int, shortest: Int) {
+  expect run.exit_code == 1 and run.stdout == ""
+  expect run.stderr.ends_with("\nThe shortest height that works is {shortest}.\n")
+
+  named = job.ties.filter(tie => row_named(tie.name, run.stderr) is not none)
+  relieved = Job { ..job, ties: job.ties.filter(tie => not named.has(tie)) }
+  expect named.all(tie => tie.is_pinned) and relieved.ways().any(way => way.tallest() <= height)
+}
+
+test "a poem is cut in the best of all the ways, at every height" (seed: u32) with scenarios {
+  var rng = random.new(seed)
+  input = random_stanzas(edit rng) + "\n".repeat(rng.below(2))
+  (request, choices) = random_choices(input, edit rng)
+  narrowest = if fitting.fit(request, 0) is :too_wide(least) { least } else { 1 }
+  fit_command = "fit -w {narrowest + rng.below(10)}{choices}"
+  trace((input, fit_command))
+  with_tool(() => {
+    uncut = run_command(fit_command, input)
+    page = uncut.stdout.lines().map(line => Text(line))
+    lines = lines_of_words(page)
+    cuts = lines.filter(line => line != lines[0] and rng.below(10) == 0)
+    command = fit_command + cuts.reversed().map(line => " --cut {line}").join("")
+    job = Job { page, ties: ties_of(request), own_cuts: cuts }
+    ways = job.ways().sorted_by(way => job.rank(way))
+    shortest = ways.map(way => way.tallest()).min() else panic("there's no way to cut it")
+    for height in 1..=page.size + 1 {
+      run = run_command("{command} --height {height}", input)
+      if ways.first_where(way => way.tallest() <= height) is some(best) {
+        stderr = uncut.stderr + job.told(best)
+        expect run == CommandResult { stdout: job.printed(best), stderr }
+      } else {
+        check_too_tall(job, run, height, shortest)
+      }
+    }
+
+    if not cuts.is_empty() {
+      by_hand = ways.first_where(way => way.cards.size == cuts.size + 1) else panic("there's none")
+      expect run_command(command, input)
+        == CommandResult { stdout: job.printed(by_hand), stderr: uncut.stderr + job.told(by_hand) }
+    }
   })
 }

@@ -100,7 +100,7 @@ fn random_channel(edit rng: random.Rng) -> Text {
 }
 
 // Two voices that speak together or in turn. The first sometimes runs up to the second, or past it.
-fn random_voices(edit rng: random.Rng) -> Text {
+pub fn random_voices(edit rng: random.Rng) -> Text {
   column = 10
   var text = ""
   for _ in 0..4 + rng.below(5) {
@@ -479,7 +479,7 @@ test "the rules hold with tabs, wide characters and accents" (seed: u32) {
 
 // Picks a column, and some of the lines on which a word covers it. Returns that as an --align, with
 // the words that it means, or none if that leaves too few.
-fn random_align(page: [Spot], edit rng: random.Rng) -> (Text, List<Size>)? {
+pub fn random_align(page: [Spot], edit rng: random.Rng) -> (Text, List<Size>)? {
   seen = try rng.choice(page)
   column = seen.start + rng.below(max(seen.end - seen.start, 1))
   var words = List<Size>()
