@@ -25,6 +25,13 @@ expect_fitted() {
   awk -v width="$1" 'length > width { print "line " NR " is too wide"; exit 1 }' out
 }
 
+# Checks that out has the poem's lines of words, on cards that are no taller than $1.
+expect_cards() {
+  grep . poem > expected_lines
+  tr -d '\f' < out | grep . | cmp expected_lines -
+  awk -v height="$1" '/^\f/ { n = 0 } ++n > height { print "line " NR " is too low"; exit 1 }' out
+}
+
 awk 'BEGIN {
   for (stanza = 0; stanza < 1250; stanza++) {
     print "the trolley"
@@ -59,6 +66,18 @@ expect_fitted 30
 if [ -w /dev/full ]; then
   expect_exit 3 sh -c '"$0" fit --width 30 poem 2> /dev/full' "$PROGRAM"
   expect_exit 0 sh -c '"$0" fit --width 38 poem 2> /dev/full' "$PROGRAM"
+fi
+
+# Cutting these 10,000 lines takes a tenth of a second at the slowest height.
+for height in 1 7 100 5000 9998 10000; do
+  expect_exit 0 timeout 5 "$PROGRAM" fit --width 47 --height "$height" poem
+  expect_cards "$height"
+done
+
+# The list of cards is only needed if there's more than one.
+if [ -w /dev/full ]; then
+  expect_exit 3 sh -c '"$0" fit --width 47 --cut 5 poem 2> /dev/full' "$PROGRAM"
+  expect_exit 0 sh -c '"$0" fit --width 47 --height 10000 poem 2> /dev/full' "$PROGRAM"
 fi
 
 # Nothing gives way here, but in each stanza the first stair comes out uneven.
@@ -115,6 +134,17 @@ awk 'BEGIN {
 expect_exit 0 timeout 20 "$PROGRAM" fit --width 51 poem
 expect_fitted 51
 [ ! -s err ]
+
+expect_exit 1 timeout 20 "$PROGRAM" fit --width 54 --pin voices --height 9 --cut 40001 poem
+expect_text err 'The shortest height that works is 39999.'
+[ ! -s out ]
+
+# With no pins or blank lines, a cut can go anywhere, so this has the most ways to compare.
+awk 'BEGIN { for (line = 0; line < 10000; line++) print "drip" }' > poem
+
+expect_exit 0 timeout 5 "$PROGRAM" fit --width 4 --height 9999 poem
+expect_cards 5000
+expect_text err 'card 2: lines 5001-10000; begins inside a stanza'
 
 expect_exit 2 "$PROGRAM" fit --width 30 missing
 expect_text err 'no such file or folder'
