@@ -8,8 +8,34 @@ pub fn Card.height(self) -> Int { @last - @first + 1 }
 
 // Puts the poem's words on cards, beginning a new one at each line of words that `is_cut` marks.
 pub fn divided(poem: Poem, is_cut: [Bool]) -> List<Card> {
+  require is_cut.size == poem.line_count
+
+  claim share_out(poem, result)
+  claim every card in result { is_at_top(poem, card.first) or is_cut[card.first] }
+  claim every word in poem.words {
+    if is_cut[word.line] { begins_a_card(result, word.line) }
+  }
+
+  claim every card in result {
+    every word in poem.words {
+      if card.first < word.line <= card.last { not is_cut[word.line] }
+    }
+  }
+
   var cards = List<Card>()
-  for word in poem.words {
+  for count, word in poem.words {
+    invariant (count == 0) == (cards.size == 0)
+    invariant if count > 0 { cards[cards.size - 1].last == poem.words[count - 1].line }
+    invariant are_in_order(cards)
+    invariant every card in cards { has_words(poem, card.first) and has_words(poem, card.last) }
+    invariant every done in 0..count { is_on_a_card(cards, poem.words[done].line) }
+    invariant every card in cards { is_at_top(poem, card.first) or is_cut[card.first] }
+    invariant every card in cards {
+      every other in poem.words {
+        if card.first < other.line <= card.last { not is_cut[other.line] }
+      }
+    }
+
     if cards.is_empty() or (is_cut[word.line] and word.line > cards[cards.size - 1].last) {
       cards.push(Card { first: word.line, last: word.line })
     } else {
@@ -43,4 +69,37 @@ pub spec fn cards_text(poem: Poem, columns: [Int], cards: [Card]) -> [u8] {
   lines = page_text(poem, columns, card.first, card.last + 1)
   if cards.size == 1 { return lines }
   cards_text(poem, columns, cards[..cards.size - 1]) + "\u{c}".bytes + lines
+}
+
+// Each line of words is on just one card, in order, and no card begins or ends with a blank line.
+pub spec fn share_out(poem: Poem, cards: [Card]) -> Bool {
+  are_in_order(cards)
+    and (every card in cards { has_words(poem, card.first) and has_words(poem, card.last) })
+    and every word in poem.words { is_on_a_card(cards, word.line) }
+}
+
+pub spec fn are_in_order(cards: [Card]) -> Bool {
+  (every card in cards { card.first <= card.last }) and every j in 0..cards.size {
+    every i in 0..j { cards[i].last < cards[j].first }
+  }
+}
+
+pub spec fn is_on_a_card(cards: [Card], line: Int) -> Bool {
+  any card in cards { card.first <= line <= card.last }
+}
+
+pub spec fn begins_a_card(cards: [Card], line: Int) -> Bool {
+  any card in cards { card.first == line }
+}
+
+pub spec fn are_no_taller(cards: [Card], height: Int) -> Bool {
+  every card in cards { card.last < card.first + height }
+}
+
+pub spec fn has_words(poem: Poem, line: Int) -> Bool {
+  any word in poem.words { word.line == line }
+}
+
+pub spec fn is_at_top(poem: Poem, line: Int) -> Bool {
+  every word in poem.words { word.line >= line }
 }

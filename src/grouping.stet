@@ -1,5 +1,5 @@
 // Chooses which blocks of lines share a card.
-import ./cards { Card }
+import ./cards { Card, are_in_order, are_no_taller, begins_a_card }
 
 // What counts against a way of cutting. The fields are compared in this order.
 data Cost {
@@ -31,14 +31,27 @@ fn Cost.with_cut(self, is_inside_stanza: Bool, relationships: Int) -> Cost {
 // Each block has to fit on a card. For each line, `is_own` says whether it has to begin a card, and
 // `crossings` how many relationships a cut there goes through.
 pub fn best_cards(blocks: [Card], height: Int, is_own: [Bool], crossings: [Int]) -> List<Card> {
+  proved require are_in_order(blocks) and are_no_taller(blocks, height)
+  proved require every block in blocks { block.first < is_own.size }
+
+  claim gather(blocks, result, blocks.size, is_own) and are_no_taller(result, height)
+
   // This works up from the bottom. The best way to cut `blocks[start..]` has `blocks[start..end]`
   // on its first card, where `end` is `ends[start]`, and costs `costs[start]` with the cut above
   // it.
   var costs = List.filled(blocks.size + 1, Cost {}), ends = List.filled(blocks.size, 0)
   for start in reverse 0..blocks.size {
+    invariant ends.size == blocks.size
+    invariant every done in start..blocks.size {
+      make_a_card(blocks, done, ends[done], height, is_own)
+    }
+
     top = blocks[start]
     var best = costs[start + 1].with_card(top.height()), end = start + 1
     for next in start + 1..blocks.size {
+      invariant make_a_card(blocks, start, end, height, is_own)
+      invariant every passed in start + 1..next { not is_own[blocks[passed].first] }
+
       card = Card { first: top.first, last: blocks[next].last }
       if is_own[blocks[next].first] or card.height() > height { break }
 
@@ -54,9 +67,39 @@ pub fn best_cards(blocks: [Card], height: Int, is_own: [Bool], crossings: [Int])
 
   var cards = List<Card>(), start = 0
   while start < blocks.size {
+    invariant 0 <= start <= blocks.size
+    invariant gather(blocks, cards, start, is_own) and are_no_taller(cards, height)
+
     cards.push(Card { first: blocks[start].first, last: blocks[ends[start] - 1].last })
     start = ends[start]
   }
 
   cards
+}
+
+// Whether `blocks[start..end]` may share a card.
+spec fn make_a_card(blocks: [Card], start: Int, end: Int, height: Int, is_own: [Bool]) -> Bool {
+  0 <= start < end <= blocks.size
+    and blocks[end - 1].last < blocks[start].first + height
+    and every at in start + 1..end { is_own.get(blocks[at].first) == false }
+}
+
+// Whether the cards are made of the first `count` blocks, and begin at each of the poet's own cuts.
+pub spec fn gather(blocks: [Card], cards: [Card], count: Int, is_own: [Bool]) -> Bool {
+  0 <= count <= blocks.size
+    and are_in_order(cards)
+    and (every card in cards {
+      any at in 0..count { blocks[at].first == card.first }
+    })
+    and (every card in cards {
+      any at in 0..count { blocks[at].last == card.last }
+    })
+    and (every at in 0..count {
+      any card in cards {
+        card.first <= blocks[at].first and blocks[at].last <= card.last
+      }
+    })
+    and every at in 0..count {
+      if is_own.get(blocks[at].first) == true { begins_a_card(cards, blocks[at].first) }
+    }
 }

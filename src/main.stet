@@ -1,7 +1,7 @@
 // The command line, the input and the output. No other module uses a port.
 import cli
 import io
-import ./cards
+import ./cards { has_words }
 import ./choices
 import ./cutting { Wishes }
 import ./fitting { Request }
@@ -114,9 +114,25 @@ fn request_for(take poem: Poem, options: FitOptions) -> Request {
   Request { poem, reading, stances }
 }
 
+spec fn are_wished_for(wishes: Wishes, options: FitOptions) -> Bool {
+  wishes.height == options.height and every line: Size {
+    wishes.own_cuts.has(line) == any written in options.cut { own_cuts.is_named(written, line) }
+  }
+}
+
 fn wishes_for(poem: Poem, options: FitOptions) -> Wishes {
+  claim if succeeds { are_wished_for(result, options) }
+  claim if succeeds {
+    every line in result.own_cuts { has_words(poem, line) }
+  }
+
   var cuts = Set<Size>()
-  for written in options.cut {
+  for count, written in options.cut {
+    invariant every line in cuts { has_words(poem, line) }
+    invariant every line: Size {
+      cuts.has(line) == any done in options.cut[..count] { own_cuts.is_named(done, line) }
+    }
+
     lines = own_cuts.lines(poem, written) catch e {
       fail Stop { exit_code: bad_request, message: report.bad_cut(written, e) }
     }
@@ -133,20 +149,32 @@ fn fit(take poem: Poem, options: FitOptions) {
     asked.poem == old poem and is_asked_for(asked, options) and width == options.width
   }
 
+  // It's cut as the poet asked, too.
+  claim before cutting.cut(asked, wishes) {
+    asked.poem == old poem and is_asked_for(asked, options) and are_wished_for(wishes, options)
+  }
+
   // A refused poem isn't printed, even in part.
   claim before print(_) { last fitting.fit returned :fitted(_, _) }
+  claim before print(_) { last cutting.cut returned :whole | :cut(_) }
   claim never uses Stdout except [print]
 
-  // What's printed is its words at the fitted columns, and if anything gave way, the poet is told.
+  // What's printed is its words at the fitted columns, on any cards that were chosen.
   claim if succeeds {
-    any fitting.fit(asked, _) returned :fitted(columns, gave_way) {
-      (any cutting.cut(_, _) returned cut { io.printed() == cut.text(asked.poem, columns) })
-        and (gave_way.size == 0 or any report.gave_way(_, _, named) returned message {
-          named == gave_way
-            and any Stderr.write(written) returned :done {
-              written == "poemfit: ".bytes + message.bytes + "\n".bytes
-            }
-        })
+    any fitting.fit(asked, _) returned :fitted(columns, _) {
+      any cutting.cut(_, _) returned cut { io.printed() == cut.text(asked.poem, columns) }
+    }
+  }
+
+  // If anything gave way, the poet is told.
+  claim if succeeds {
+    any fitting.fit(_, _) returned :fitted(_, gave_way) {
+      gave_way.size == 0 or any report.gave_way(_, _, named) returned message {
+        named == gave_way
+          and any Stderr.write(written) returned :done {
+            written == "poemfit: ".bytes + message.bytes + "\n".bytes
+          }
+      }
     }
   }
 
@@ -169,6 +197,20 @@ fn fit(take poem: Poem, options: FitOptions) {
       and identical(described, asked)
       and changes.are_of(asked, columns, gave_way)
       and changes.pulled_apart.size + changes.uneven.size > 0
+  }
+
+  // If there's more than one card, the poet is told of each, and of all that's cut before it.
+  claim if succeeds {
+    after cutting.cut(asked, _) returned :cut(chosen) {
+      chosen.size <= 1 or any report.on_cards(reading, listed, named) returned message {
+        identical(reading, asked.reading)
+          and listed == chosen
+          and spans.are_cut_before(asked, chosen, named)
+          and any Stderr.write(written) returned :done {
+            written == "poemfit: ".bytes + message.bytes + "\n".bytes
+          }
+      }
+    }
   }
 
   request = request_for(poem, options)
