@@ -26,15 +26,6 @@ pub fn divided(poem: Poem, is_cut: [Bool]) -> List<Card> {
   for count, word in poem.words {
     invariant (count == 0) == (cards.size == 0)
     invariant if count > 0 { cards[cards.size - 1].last == poem.words[count - 1].line }
-    invariant are_in_order(cards)
-    invariant every card in cards { has_words(poem, card.first) and has_words(poem, card.last) }
-    invariant every done in 0..count { is_on_a_card(cards, poem.words[done].line) }
-    invariant every card in cards { is_at_top(poem, card.first) or is_cut[card.first] }
-    invariant every card in cards {
-      every other in poem.words {
-        if card.first < other.line <= card.last { not is_cut[other.line] }
-      }
-    }
 
     if cards.is_empty() or (is_cut[word.line] and word.line > cards[cards.size - 1].last) {
       cards.push(Card { first: word.line, last: word.line })

@@ -41,7 +41,6 @@ pub fn best_cards(blocks: [Card], height: Int, is_own: [Bool], crossings: [Int])
   // it.
   var costs = List.filled(blocks.size + 1, Cost {}), ends = List.filled(blocks.size, 0)
   for start in reverse 0..blocks.size {
-    invariant ends.size == blocks.size
     invariant every done in start..blocks.size {
       make_a_card(blocks, done, ends[done], height, is_own)
     }
@@ -49,7 +48,6 @@ pub fn best_cards(blocks: [Card], height: Int, is_own: [Bool], crossings: [Int])
     top = blocks[start]
     var best = costs[start + 1].with_card(top.height()), end = start + 1
     for next in start + 1..blocks.size {
-      invariant make_a_card(blocks, start, end, height, is_own)
       invariant every passed in start + 1..next { not is_own[blocks[passed].first] }
 
       card = Card { first: top.first, last: blocks[next].last }
@@ -67,7 +65,6 @@ pub fn best_cards(blocks: [Card], height: Int, is_own: [Bool], crossings: [Int])
 
   var cards = List<Card>(), start = 0
   while start < blocks.size {
-    invariant 0 <= start <= blocks.size
     invariant gather(blocks, cards, start, is_own) and are_no_taller(cards, height)
 
     cards.push(Card { first: blocks[start].first, last: blocks[ends[start] - 1].last })

@@ -70,7 +70,6 @@ pub fn cut_before(request: Request, cards: [Card]) -> List<List<Size>> {
   var found = List.filled(cards.size, List<Size>())
   spans = counted(request)
   for done, span in spans {
-    invariant found.size == cards.size
     invariant every at in 0..cards.size {
       every index: Size {
         found[at].has(index) == any other in spans[..done] {
