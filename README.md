@@ -103,10 +103,66 @@ error, after any list of what gave way.
   they're pinned, since other lines may have to begin between theirs. They're listed in the order of
   `read`, unless they were released or are already listed as having given way.
 
+## Cutting a poem into cards
+`--height 8` lays the poem out on cards of at most 8 lines. It's fitted to the width first, so each
+word keeps its column. Between cards goes a form feed (U+000C), which `cat -v` shows as `^L`. Blank
+lines are dropped from the top and bottom of each card, and the others count in its height.
+
+    $ out/poemfit fit examples/night-ward.txt --width 44 --height 8 2> /dev/null | cat -v
+    Night Ward
+
+    the trolley
+                comes softly
+                             down the hall
+    ^LI am awake                I am asleep
+    counting the tiles        counting the boats
+    one lamp                  one moon
+                              and the tide
+    holds on                  lets go
+    ^Lbreathe in              and wait
+    breathe out slowly          and wait
+    again               and here is morning
+                                    morning
+
+`--cut 7,13` begins cards at those lines, and can be repeated. More cuts are only made for
+`--height`. A line that's blank, isn't in the poem or is its first with words is refused.
+
+If there's more than one card, they're listed on standard error, after any other messages. A row
+names every relationship that the cut before its card goes through: your `--align`s first, and then
+in the order of `read`.
+
+    $ out/poemfit fit examples/night-ward.txt --width 44 --height 4 --cut 3 > cards.txt
+    poemfit: the poem is on 5 cards:
+      card 1: line 1
+      card 2: lines 3-5
+      card 3: lines 7-9
+      card 4: lines 10-11; begins inside a stanza; cuts voices-1
+      card 5: lines 13-16
+
+A cut is *inside a stanza* if the lines on both sides of it have words. It *goes through* a
+relationship if it falls between its first line and its last, even if that one gave way. Margins and
+whatever is released don't count. Only a `--cut` may go through a pin. Of the ways that are left,
+these choose, in order. A relationship counts once for each cut through it.
+1. The fewest relationships cut inside stanzas.
+2. The fewest cuts inside stanzas.
+3. The fewest relationships cut between stanzas.
+4. The fewest cards.
+5. The most even cards: the smallest sum of the squares of their heights.
+6. The tallest first card, then the tallest second, and so on.
+
+If the pins hold more lines together than a card has, no poem is printed. The height that you're
+given allows for your own cuts. If the poem is too wide as well, that refusal comes first.
+
+    $ out/poemfit fit examples/night-ward.txt --width 44 --height 4 --pin all
+    poemfit: the poem doesn't fit on cards of 4 lines.
+    These pins make it too tall:
+      voices-1  lines 7-11  a parallel voice runs down column 37: "I", "counting", "one" and 2 more
+    The shortest height that works is 5.
+
 ## Exit codes
-The exit code is 0 if the poem was printed, 1 if it's too wide, 2 for a wrong option or input that
-can't be read, and 3 if the poem, or a message about what gave way or changed, couldn't be written.
-A closed pipe, as with `| head`, ends it with 141.
+The exit code is 0 if the poem was printed, 1 if it's too wide or too tall, 2 for a wrong option or
+input that can't be read, and 3 if the poem, the list of cards, or a message about what gave way or
+changed, couldn't be written. A closed pipe, as with `| head`, ends it with 141.
 
 ## What's proved, and what's tested
 The proofs cover every run of `fit` that doesn't crash. They take the columns that were measured for
@@ -132,9 +188,18 @@ the words, and the relationships that were found, as given.
   If there are any, the run only succeeds once a message about them has been written. If there are
   none, that message isn't made.
 - A poem that already fits keeps each word in its column, and nothing gives way.
-- A poem is refused only if no placing of its words fits the page, meets the pins' conditions, and
-  keeps words apart and lines in order. Such a placing exists at the width that's worked out for the
-  refusal, and at no narrower one.
+- A poem is refused for its width only if no placing of its words fits the page, meets the pins'
+  conditions, and keeps words apart and lines in order. Such a placing exists at the width that's
+  worked out for the refusal, and at no narrower one.
+- With `--height` or `--cut`, the cards have every line of words exactly once, in order, with a form
+  feed between each card and the next. None is taller than `--height`, or begins or ends with a
+  blank line. Each `--cut` begins a card, and with no `--height` there are no other cuts.
+- No pin but a margin is split between cards, except by a `--cut`.
+- The relationships that are found for each cut are exactly those that count and that it goes
+  through. If there's more than one card, the run only succeeds once a message about them has been
+  written.
+- A poem is refused for its height only if no way of cutting it works. One works at the height
+  that's worked out for the refusal, and none at a shorter one.
 
 A relationship's *conditions* are the distances that the program keeps for it. They're proved to be
 enough to keep it. That they ask no more than they should is proved for every kind but channels, for
@@ -146,10 +211,12 @@ tabs, wide and invisible characters, accents, two voices, winding channels and `
 - Measuring columns and telling which characters are invisible, which rely on the Unicode library.
 - That the three blank characters get the same answer as plain spaces. Only that they divide words
   is proved.
-- Which texts and which `--align`s are refused.
+- Which texts, `--align`s and `--cut`s are refused.
 - Finding relationships, naming them and putting them in order, and all of `read`.
 - That a channel's straight stretches stay two columns wide, what's left of a relationship that gave
   way, keeping stairs even, and sharing out the space.
+- That the cuts are the best by the six rules, and that cutting moves no word from the column that
+  it would have had. Random poems are compared, at every height, with a model that tries every way.
 - Which lines and pins a refusal blames, the text of every message, and the exit codes.
 - That the command doesn't crash.
 
@@ -157,3 +224,7 @@ tabs, wide and invisible characters, accents, two voices, winding channels and `
 Most poems of 10,000 lines take under half a second. Time grows with the square of the length where
 thousands of steps have to give way, or one line has thousands of gaps. A poem of 10,000 dropped
 lines with eight words each took about 4 seconds.
+
+Cutting 10,000 lines into cards adds about a tenth of a second at most, unless thousands of
+relationships have to be named at every cut. That time grows with the length times the height, so
+100,000 lines on cards of 99,999 took 8 seconds.
