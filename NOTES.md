@@ -1,8 +1,16 @@
 # Notes
 
+## Open questions
+- **Does a card's number count in `--height`?** The ticket doesn't say, but rule 11 has no card
+  taller than I asked. So the number and its empty line count, and `--number` can move the cuts, add
+  cards, or get a poem refused that would have gone on cards without it.
+- **What if the page is narrower than a number,** as 7 columns are for `10 of 10`? Rule 2 has nothing
+  wider than the card, and rule 14 has a number on each, so the poem is refused for its width. The
+  cuts never depend on the width, so a worse way of cutting isn't tried for its shorter numbers.
+
 ## Rules that must always hold
 1. No word of mine is changed, dropped, reordered or moved to another line, and no two run together.
-2. A printed poem is never wider than the card.
+2. A printed poem is never wider than the card, and nor is a card's number.
 3. What I pin stays exact.
 4. A line that began to the right of another still does, whatever I release.
 5. My poem is refused for its width only if it can't fit under rules 1 to 4, and then the width that
@@ -15,12 +23,15 @@
    that came out uneven unless I released them. I'm told of none that didn't happen.
 10. A poem with Braille blanks or Hangul fillers (U+2800, U+3164, U+FFA0) gets the same answer as
     that poem with plain spaces in the same columns.
-11. No card is taller than I asked, and the cards in order have every line of words exactly once, as
-    it's printed without `--height` and `--cut`.
+11. No card is taller than I asked, even with its number, and the cards in order have every line of
+    words exactly once, as it's printed without `--height` and `--cut`.
 12. Nothing that I pin, other than a margin, is split between cards unless I cut it myself. I'm told
     of every cut through a relationship that isn't a margin and that I haven't released.
 13. My poem is refused for its height only if no way of cutting it works. The height that I'm then
     given works, and no shorter one does.
+14. When I ask for numbers and my poem is printed on several cards, each card says truly which one it
+    is and how many there are.
+15. Numbering changes no word of my poem, and moves none to another column.
 
 ## Other rules
 ### Reading the text
@@ -73,6 +84,8 @@
   is looked at, and only the first is named.
 - A refusal for height names the pins that tie together a stretch that's too tall. One that lies
   within a longer one is only named if such shorter pins make it too tall by themselves.
+- If a numbered poem is too tall, its numbers are measured on the cards of the shortest height that
+  works. So where both a width and a height are given in a refusal, they work together.
 
 ### Messages
 - Where a word is quoted in a list, a character that overrides the direction of text is shown as
