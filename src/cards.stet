@@ -40,27 +40,59 @@ pub fn divided(poem: Poem, is_cut: [Bool]) -> List<Card> {
 // Whether a cut between these two has words on both sides of it.
 pub fn Card.runs_into(self, next: Card) -> Bool { next.first == @last + 1 }
 
-// Writes the cards, with a form feed between each and the next.
-pub fn write(poem: Poem, columns: [Int], cards: [Card]) -> Text {
-  claim result.bytes == cards_text(poem, columns, cards)
+// Writes the cards, with a form feed between each and the next. Any numbers end at `width`.
+pub fn write(poem: Poem, columns: [Int], cards: [Card], is_numbered: Bool, width: Int) -> Text {
+  claim result.bytes == cards_text(poem, columns, cards, is_numbered, width, cards.size)
 
   var text = ""
   for count, card in cards {
-    invariant text.bytes == cards_text(poem, columns, cards[..count])
+    invariant text.bytes == cards_text(poem, columns, cards, is_numbered, width, count)
 
     if count > 0 { text.add("\u{c}") }
     text.add(poem.write_lines(columns, card.first, card.last + 1))
+    if is_numbered and cards.size > 1 { text.add(foot(count + 1, cards.size, width)) }
   }
 
   text
 }
 
-pub spec fn cards_text(poem: Poem, columns: [Int], cards: [Card]) -> [u8] {
-  card = cards.last() else return []
-  lines = page_text(poem, columns, card.first, card.last + 1)
-  if cards.size == 1 { return lines }
-  cards_text(poem, columns, cards[..cards.size - 1]) + "\u{c}".bytes + lines
+fn foot(place: Int, total: Int, width: Int) -> Text {
+  claim result.bytes == foot_text(place, total, width)
+
+  number = "{place} of {total}"
+  "\n" + " ".repeat(width - number.size) + number + "\n"
 }
+
+// The first `count` of the cards.
+pub spec fn cards_text(
+  poem: Poem,
+  columns: [Int],
+  cards: [Card],
+  is_numbered: Bool,
+  width: Int,
+  count: Int,
+) -> [u8] {
+  decreases count
+
+  card = cards.get(count - 1) else return []
+  lines = page_text(poem, columns, card.first, card.last + 1)
+  face = if is_numbered and cards.size > 1 {
+    lines + foot_text(count, cards.size, width)
+  } else {
+    lines
+  }
+
+  if count == 1 { return face }
+  cards_text(poem, columns, cards, is_numbered, width, count - 1) + "\u{c}".bytes + face
+}
+
+// An empty line, and then the card's number, with the spaces that bring its end to `width`.
+spec fn foot_text(place: Int, total: Int, width: Int) -> [u8] {
+  number = number_text(place, total)
+  "\n".bytes + " ".repeat(width - number.size).bytes + number + "\n".bytes
+}
+
+spec fn number_text(place: Int, total: Int) -> [u8] { "{place} of {total}".bytes }
 
 // Each line of words is on just one card, in order, and no card begins or ends with a blank line.
 pub spec fn share_out(poem: Poem, cards: [Card]) -> Bool {

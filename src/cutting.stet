@@ -8,7 +8,7 @@ import ./poem { Poem, page_text }
 import ./spans { Span, splits_a_pin, ties }
 
 // What the poet asks of the cards. `own_cuts` has the lines that have to begin one.
-pub data Wishes { height: Int?, own_cuts: Set<Size> }
+pub data Wishes { height: Int?, own_cuts: Set<Size>, is_numbered: Bool }
 
 pub type Outcome = whole | cut(List<Card>) | too_tall(height: Int, shortest: Int)
 
@@ -97,10 +97,10 @@ pub spec fn is_allowed(request: Request, own_cuts: Set<Size>, cards: [Card]) -> 
 }
 
 // What's to be printed for a poem that's fitted to these columns.
-pub spec fn Outcome.text(self, poem: Poem, columns: [Int]) -> [u8] {
+pub spec fn Outcome.text(self, poem: Poem, columns: [Int], is_numbered: Bool, width: Int) -> [u8] {
   match self {
     :whole => page_text(poem, columns, 0, poem.line_count)
-    :cut(cards) => cards_text(poem, columns, cards)
+    :cut(cards) => cards_text(poem, columns, cards, is_numbered, width, cards.size)
     :too_tall(_, _) => []
   }
 }

@@ -25,6 +25,7 @@ data FitOptions {
   align: List<Text>,    // pin the words in one column of some lines, as in 3,5-8:12
   height: Height?,      // cut the poem into cards of at most this many lines
   cut: List<Text>,      // begin new cards at these lines, as in 7,13
+  number: Bool,         // if there are several cards, end each with its number, as in 2 of 3
 }
 
 type Width = Int where it >= 1, "has to be at least 1"
@@ -115,7 +116,7 @@ fn request_for(take poem: Poem, options: FitOptions) -> Request {
 }
 
 spec fn are_wished_for(wishes: Wishes, options: FitOptions) -> Bool {
-  wishes.height == options.height and every line: Size {
+  wishes.height == options.height and wishes.is_numbered == options.number and every line: Size {
     wishes.own_cuts.has(line) == any written in options.cut { own_cuts.is_named(written, line) }
   }
 }
@@ -140,7 +141,7 @@ fn wishes_for(poem: Poem, options: FitOptions) -> Wishes {
     cuts.extend(lines)
   }
 
-  Wishes { height: options.height, own_cuts: cuts }
+  Wishes { height: options.height, own_cuts: cuts, is_numbered: options.number }
 }
 
 fn fit(take poem: Poem, options: FitOptions) {
@@ -159,10 +160,13 @@ fn fit(take poem: Poem, options: FitOptions) {
   claim before print(_) { last cutting.cut returned :whole | :cut(_) }
   claim never uses Stdout except [print]
 
-  // What's printed is its words at the fitted columns, on any cards that were chosen.
+  // What's printed is its words at the fitted columns, on any cards that were chosen, with any
+  // numbers that were asked for.
   claim if succeeds {
     any fitting.fit(asked, _) returned :fitted(columns, _) {
-      any cutting.cut(_, _) returned cut { io.printed() == cut.text(asked.poem, columns) }
+      any cutting.cut(_, _) returned cut {
+        io.printed() == cut.text(asked.poem, columns, options.number, options.width)
+      }
     }
   }
 
@@ -226,7 +230,7 @@ fn fit(take poem: Poem, options: FitOptions) {
   match fitted {
     :fitted(columns, gave_way) => {
       page = if cut is :cut(chosen) {
-        cards.write(request.poem, columns, chosen)
+        cards.write(request.poem, columns, chosen, options.number, options.width)
       } else {
         request.poem.write(columns)
       }

@@ -619,6 +619,127 @@ test "a poem that's too wide and too tall gets both refusals" with scenarios {
   })
 }
 
+const night_comes = """
+  night comes on
+      the blind is drawn
+
+  the lamp is low
+      a trolley passes
+
+  someone is singing
+      and I sleep
+
+  """
+
+test "each card ends with its number, at the right edge of the page" with scenarios {
+  stdout = """
+    night comes on
+        the blind is drawn
+
+                      1 of 3
+    \u{c}the lamp is low
+        a trolley passes
+
+                      2 of 3
+    \u{c}someone is singing
+        and I sleep
+
+                      3 of 3
+
+    """
+  stderr = """
+    poemfit: the poem is on 3 cards:
+      card 1: lines 1-2
+      card 2: lines 4-5; cuts align-1
+      card 3: lines 7-8; cuts align-1
+
+    """
+  with_tool(() => {
+    expect run_command("fit --width 24 --cut 4,7 --number", input: night_comes)
+      == CommandResult { stdout, stderr }
+  })
+}
+
+// The same run, with each of these numbers below a card.
+fn with_numbers(run: CommandResult, indent: Int, numbers: [Str]) -> CommandResult {
+  faces = run.stdout.split_text("\u{c}")
+  expect run.exit_code == 0 and faces.size == numbers.size
+
+  numbered = List.filled_by(faces.size, at => "{faces[at]}\n{" ".repeat(indent)}{numbers[at]}\n")
+  CommandResult { ..run, stdout: numbered.join("\u{c}") }
+}
+
+test "cards are numbered whether they come from --height, --cut or both" with scenarios {
+  thirds: List<Str> = ["1 of 3", "2 of 3", "3 of 3"]
+  (by_height, by_both) = ("fit -w 44 --height 8", "fit -w 38 --pin voices --height 10 --cut 9,5")
+  with_tool(() => {
+    expect run_command("{by_height} --number", input: night_ward)
+      == with_numbers(run_command(by_height, input: night_ward), 38, thirds)
+    expect run_command("{by_both} --number", input: two_voices) == with_numbers(
+      CommandResult { stdout: two_voices_on_cards, stderr: two_voices_told },
+      32,
+      thirds,
+    )
+  })
+}
+
+test "numbers have no padding, and all end in the same column" with scenarios {
+  input = "one for the door\ntwo for a chair\nthree cups of tea\nfour on the stair\n"
+    + "five in the ward\nsix for a bell\nseven at dusk\neight and all well\nnine for the lamp\n"
+    + "ten for my sleep\n"
+  numbers: List<Str> = [
+    " 1 of 10", " 2 of 10", " 3 of 10", " 4 of 10", " 5 of 10",
+    " 6 of 10", " 7 of 10", " 8 of 10", " 9 of 10", "10 of 10",
+  ]
+  command = "fit --width 20 --cut 2,3,4,5,6,7,8,9,10"
+  with_tool(() => {
+    expect run_command("{command} --number", input)
+      == with_numbers(run_command(command, input), 12, numbers)
+  })
+}
+
+test "one card, no cards and no words get no number" with scenarios {
+  input = "\n{night_comes}\n"
+  with_tool(() => {
+    expect run_command("fit --width 24 --height 12 --number", input)
+      == CommandResult { stdout: night_comes }
+    expect run_command("fit --width 24 --number", input) == CommandResult { stdout: input }
+    expect run_command("fit --width 1 --height 1 --number", input: each("", "\n \n"))
+      == CommandResult {}
+  })
+}
+
+test "numbers change no column, and nothing that's said of the poem" with scenarios {
+  stair = "the trolley\n            comes softly\n                         down the hall\n"
+  input = "{stair}\n雨 on the roof\n"
+  stdout = """
+    the trolley
+            comes softly
+                     down the hall
+
+                            1 of 2
+    \u{c}雨 on the roof
+
+                            2 of 2
+
+    """
+  with_tool(() => {
+    stderr = run_command("fit --width 30 --cut 5", input).stderr
+    expect stderr.contains("gave way:\n  steps-1  lines 1-3 ")
+    expect run_command("fit --width 30 --cut 5 --number", input) == CommandResult { stdout, stderr }
+
+    refused = run_command("fit --width 14 --cut 2 --number", input: stair)
+    expect refused == run_command("fit --width 14 --cut 2", input: stair)
+    expect refused.exit_code == 1 and refused.stderr.ends_with("width that works is 15.\n")
+  })
+}
+
+test "the help has --number" with scenarios {
+  with_tool(() => {
+    expect run_command("fit --help").stdout.contains("\n  --number  ")
+  })
+}
+
 // Up to eleven lines of words, which is as many as the model can quickly try every way of cutting.
 fn random_stanzas(edit rng: random.Rng) -> Text {
   var source = ""
