@@ -6,6 +6,9 @@ pub data Card { first: Size, last: Size }
 
 pub fn Card.height(self) -> Int { @last - @first + 1 }
 
+// The lines that a number adds to a card: an empty one, and its own.
+pub const foot_height = 2
+
 // Puts the poem's words on cards, beginning a new one at each line of words that `is_cut` marks.
 pub fn divided(poem: Poem, is_cut: [Bool]) -> List<Card> {
   require is_cut.size == poem.line_count
@@ -117,6 +120,11 @@ pub spec fn begins_a_card(cards: [Card], line: Int) -> Bool {
 
 pub spec fn are_no_taller(cards: [Card], height: Int) -> Bool {
   every card in cards { card.last < card.first + height }
+}
+
+// The same, for the cards as they're printed. A number adds two lines, and a lone card has none.
+pub spec fn fit_height(cards: [Card], is_numbered: Bool, height: Int) -> Bool {
+  are_no_taller(cards, if is_numbered and cards.size > 1 { height - 2 } else { height })
 }
 
 pub spec fn has_words(poem: Poem, line: Int) -> Bool {

@@ -1,6 +1,7 @@
 // Cuts a poem into cards, or refuses it for its height.
 import ./cards {
-  Card, are_no_taller, begins_a_card, cards_text, divided, has_words, is_at_top, share_out,
+  Card, are_no_taller, begins_a_card, cards_text, divided, fit_height, foot_height, has_words,
+  is_at_top, share_out,
 }
 import ./fitting { Request }
 import ./grouping
@@ -10,6 +11,11 @@ import ./spans { Span, splits_a_pin, ties }
 // What the poet asks of the cards. `own_cuts` has the lines that have to begin one.
 pub data Wishes { height: Int?, own_cuts: Set<Size>, is_numbered: Bool }
 
+// The lines that each of several cards can't use for the poem.
+pub fn Wishes.reserved_lines(self) -> Int {
+  if @is_numbered { foot_height } else { 0 }
+}
+
 pub type Outcome = whole | cut(List<Card>) | too_tall(height: Int, shortest: Int)
 
 pub fn cut(request: Request, wishes: Wishes) -> Outcome {
@@ -17,7 +23,18 @@ pub fn cut(request: Request, wishes: Wishes) -> Outcome {
 
   claim (result is :whole) == (wishes.height is none and wishes.own_cuts.size == 0)
   claim if result is :cut(cards) { is_allowed(request, wishes.own_cuts, cards) }
-  claim if result is :cut(cards) and wishes.height is some(height) { are_no_taller(cards, height) }
+  claim if result is :cut(cards) and wishes.height is some(height) {
+    fit_height(cards, wishes.is_numbered, height)
+  }
+
+  // A poem that goes on one card isn't cut to make room for a number.
+  claim if wishes.height is some(height) {
+    every only: Card {
+      if is_allowed(request, wishes.own_cuts, [only]) and are_no_taller([only], height) {
+        result is :cut(cards) and cards.size == 1
+      }
+    }
+  }
 
   // More cuts are only made for a height.
   claim if result is :cut(cards) and wishes.height is none {
@@ -30,14 +47,17 @@ pub fn cut(request: Request, wishes: Wishes) -> Outcome {
   // that it's given.
   claim if result is :too_tall(height, shortest) {
     wishes.height == height and height < shortest and every cards: List<Card> {
-      if is_allowed(request, wishes.own_cuts, cards) { not are_no_taller(cards, shortest - 1) }
+      if is_allowed(request, wishes.own_cuts, cards) {
+        not fit_height(cards, wishes.is_numbered, shortest - 1)
+      }
     }
   }
 
   // The height that a refusal gives does work.
   claim if result is :too_tall(_, shortest) {
     any cards: List<Card> {
-      is_allowed(request, wishes.own_cuts, cards) and are_no_taller(cards, shortest)
+      is_allowed(request, wishes.own_cuts, cards)
+        and fit_height(cards, wishes.is_numbered, shortest)
     }
   }
 
@@ -45,14 +65,23 @@ pub fn cut(request: Request, wishes: Wishes) -> Outcome {
   if wishes.height is none and wishes.own_cuts.is_empty() { return :whole }
 
   is_own = List.filled_by(poem.line_count, line => wishes.own_cuts.has(line))
-  height = wishes.height else return :cut(divided(poem, is_own))
+  by_hand = divided(poem, is_own)
+  height = wishes.height else return :cut(by_hand)
 
+  // A lone card has no number, so it may fit where several wouldn't.
+  if by_hand is [only] and only.height() <= height { return :cut(by_hand) }
+
+  room = height - wishes.reserved_lines()
   blocks = blocks_of(poem, spans.pinned(request), wishes.own_cuts)
   prove is_allowed(request, wishes.own_cuts, blocks)
-  if blocks.map(block => block.height()).max() is some(shortest) and shortest > height {
-    spec tallest = blocks.first_where(block => block.last - block.first + 1 == shortest)
+  if blocks.map(block => block.height()).max() is some(needed) and needed > room {
+    for_several = needed + wishes.reserved_lines()
+    shortest = if by_hand is [only] { min(only.height(), for_several) } else { for_several }
+    spec tallest = blocks.first_where(block => block.last - block.first + 1 == needed)
     prove every cards: List<Card> {
-      if is_allowed(request, wishes.own_cuts, cards) { not are_no_taller(cards, shortest - 1) }
+      if is_allowed(request, wishes.own_cuts, cards) {
+        not fit_height(cards, wishes.is_numbered, shortest - 1)
+      }
     } by {
       if tallest is some(block) { stays_whole(request, wishes.own_cuts, block, cards) }
     }
@@ -61,7 +90,7 @@ pub fn cut(request: Request, wishes: Wishes) -> Outcome {
   }
 
   crossings = spans.crossings(spans.counted(request), poem.line_count)
-  :cut(grouping.best_cards(blocks, height, is_own, crossings))
+  :cut(grouping.best_cards(blocks, room, is_own, crossings))
 }
 
 // The stretches that the pins hold together. They're the cards that making every allowed cut gives.

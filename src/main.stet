@@ -223,7 +223,7 @@ fn fit(take poem: Poem, options: FitOptions) {
   fitted = fitting.fit(request, options.width)
   if cut is :too_tall(height, shortest) {
     if fitted is :too_wide(narrowest) { tell(report.too_wide(request, options.width, narrowest)) }
-    message = report.too_tall(request, wishes.own_cuts, height, shortest)
+    message = report.too_tall(request, wishes, height, shortest)
     fail Stop { exit_code: no_fit, message }
   }
 

@@ -734,6 +734,53 @@ test "numbers change no column, and nothing that's said of the poem" with scenar
   })
 }
 
+test "a number counts in its card's height, unless the poem goes on one card" with scenarios {
+  input = "a\nb\nc\nd\ne\n"
+  (height, stdout) =
+    each((5, "a\nb\nc\nd\ne\n"), (4, "a\nb\n\n1 of 3\n\u{c}c\nd\n\n2 of 3\n\u{c}e\n\n3 of 3\n"))
+  with_tool(() => {
+    expect run_command("fit -w 6 --height {height} --number", input).stdout == stdout
+  })
+}
+
+test "cards with no room for a number are refused, and a lone card may be shortest" with scenarios {
+  (input, options, height, shortest) = each(
+    ("a\nb\nc\nd\n", "", "2 lines", 3),
+    ("a\nb\n", "", "1 line", 2),
+    ("a\nb\n", "--cut 2", "2 lines", 3),
+    ("a\nb\nc\n", "--cut 2,3 --align 1-3:1", "1 line", 3),
+  )
+  stderr = """
+    poemfit: the poem doesn't fit on cards of {height}.
+    A card's number takes 2 lines.
+    The shortest height that works is {shortest}.
+
+    """
+  command = "fit -w 6 --number {options} --height"
+  with_tool(() => {
+    expect run_command("{command} {height.cut(' ').0}", input)
+      == CommandResult { exit_code: 1, stderr }
+    expect run_command("{command} {shortest}", input).exit_code == 0
+  })
+}
+
+test "a pin that leaves no room for a number is named" with scenarios {
+  stderr = """
+    poemfit: the poem doesn't fit on cards of 6 lines.
+    A card's number takes 2 lines.
+    These pins make it too tall:
+      voices-1  lines 7-11  a parallel voice runs down column 37: "I", "counting", "one" and 2 more
+    The shortest height that works is 7.
+
+    """
+  command = "fit --width 44 --pin all --number"
+  with_tool(() => {
+    expect run_command("{command} --height 6", input: night_ward)
+      == CommandResult { exit_code: 1, stderr }
+    expect run_command("{command} --height 7", input: night_ward).exit_code == 0
+  })
+}
+
 test "the help has --number" with scenarios {
   with_tool(() => {
     expect run_command("fit --help").stdout.contains("\n  --number  ")

@@ -3,6 +3,7 @@ import unicode
 import ./blame { Blame, LongLine, tall_pins }
 import ./cards { Card }
 import ./choices { BadChoice }
+import ./cutting { Wishes }
 import ./fitting { Request }
 import ./lists { runs }
 import ./own_alignment { BadAlignment }
@@ -137,11 +138,20 @@ pub fn too_wide(request: Request, width: Int, narrowest: Int) -> Text {
   text + "The narrowest width that works is {narrowest}."
 }
 
-pub fn too_tall(request: Request, own_cuts: Set<Size>, height: Int, shortest: Int) -> Text {
-  "the poem doesn't fit on cards of {height.with_noun("line")}.\n"
-    + "These pins make it too tall:\n"
-    + listing(request.poem, request.reading, tall_pins(request, own_cuts, height))
-    + "The shortest height that works is {shortest}."
+pub fn too_tall(request: Request, wishes: Wishes, height: Int, shortest: Int) -> Text {
+  var text = "the poem doesn't fit on cards of {height.with_noun("line")}.\n"
+  if wishes.is_numbered {
+    text.add("A card's number takes {wishes.reserved_lines()} lines.\n")
+  }
+
+  // Every card needs one line for the poem, so no pin is to blame for that one.
+  pins = tall_pins(request, wishes.own_cuts, max(height - wishes.reserved_lines(), 1))
+  if not pins.is_empty() {
+    text.add("These pins make it too tall:\n")
+    text.add(listing(request.poem, request.reading, pins))
+  }
+
+  text + "The shortest height that works is {shortest}."
 }
 
 fn describe_long_line(long_line: LongLine, blame: Blame) -> Text {
