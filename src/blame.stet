@@ -1,6 +1,7 @@
 // Works out what makes a poem too wide, or too tall.
 import ./board { Board }
-import ./cutting
+import ./cards { has_words }
+import ./cutting { Wishes }
 import ./fitting { Request }
 import ./poem { Poem }
 import ./promises { Frame, Layout, Pins }
@@ -23,15 +24,15 @@ pub data Blame {
   // Releasing these of them fits the poem in `relieved_width`, and none of them could be kept.
   to_release: List<Size>,
 
-  // The width that was asked for, unless the long lines need more.
+  // The width that was asked for, unless the long lines or the cards' numbers need more.
   relieved_width: Int,
 }
 
-pub fn Blame.of(request: Request, width: Int) -> Blame {
+pub fn Blame.of(request: Request, width: Int, number_width: Int = 0) -> Blame {
   poem = request.poem
   no_pins = Pins { links: [], mark_count: request.reading.mark_count() }
   unpinned = promises.narrowest(poem, no_pins)
-  relieved_width = max(width, unpinned.width)
+  relieved_width = max(max(width, unpinned.width), number_width)
   board = Board(Frame.of(poem, no_pins), relieved_width)
   to_release = refused(request, board, request.with_stance(:pinned))
   Blame {
@@ -41,6 +42,17 @@ pub fn Blame.of(request: Request, width: Int) -> Blame {
     to_release,
     relieved_width,
   }
+}
+
+// Releasing the pins can move the cuts, and more cards may have wider numbers.
+pub fn Blame.width_once_released(self, request: Request, wishes: Wishes) -> Int {
+  proved require every line in wishes.own_cuts { has_words(request.poem, line) }
+
+  if not wishes.is_numbered { return @relieved_width }
+
+  var relieved = copy request
+  for pin in @to_release { relieved.stances[pin] = :released }
+  max(@relieved_width, cutting.cut(relieved, wishes).number_width(relieved, wishes))
 }
 
 fn long_lines(poem: Poem, unpinned: Layout, width: Int) -> List<LongLine> {

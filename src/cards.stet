@@ -62,8 +62,20 @@ pub fn write(poem: Poem, columns: [Int], cards: [Card], is_numbered: Bool, width
 fn foot(place: Int, total: Int, width: Int) -> Text {
   claim result.bytes == foot_text(place, total, width)
 
-  number = "{place} of {total}"
-  "\n" + " ".repeat(width - number.size) + number + "\n"
+  "\n" + number(place, total).pad_start(width) + "\n"
+}
+
+fn number(place: Int, total: Int) -> Text { "{place} of {total}" }
+
+// The columns that it takes to number this many cards.
+pub fn number_width(total: Size) -> Int {
+  claim every width: Size { numbers_fit(total, width) == (result <= width) }
+
+  if total > 1 { number(total, total).size } else { 0 }
+}
+
+pub spec fn numbers_fit(total: Int, width: Int) -> Bool {
+  total <= 1 or every place in 1..=total { number_text(place, total).size <= width }
 }
 
 // The first `count` of the cards.
@@ -91,8 +103,8 @@ pub spec fn cards_text(
 
 // An empty line, and then the card's number, with the spaces that bring its end to `width`.
 spec fn foot_text(place: Int, total: Int, width: Int) -> [u8] {
-  number = number_text(place, total)
-  "\n".bytes + " ".repeat(width - number.size).bytes + number + "\n".bytes
+  label = number_text(place, total)
+  "\n".bytes + " ".repeat(width - label.size).bytes + label + "\n".bytes
 }
 
 spec fn number_text(place: Int, total: Int) -> [u8] { "{place} of {total}".bytes }

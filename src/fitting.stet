@@ -149,6 +149,15 @@ pub fn fit(request: Request, width: Int) -> Outcome {
   :fitted(columns, request.with_stance(:held).filter(index => is_broken(request, index, columns)))
 }
 
+// The same as `fit`, on a page that has to have room for numbers of `number_width` columns too.
+pub fn fit_with_numbers(request: Request, width: Int, number_width: Int) -> Outcome {
+  proved require request.reading.is_of(request.poem)
+
+  fitted = fit(request, width)
+  if fitted is :too_wide(narrowest) { return :too_wide(max(narrowest, number_width)) }
+  if width < number_width { :too_wide(number_width) } else { fitted }
+}
+
 fn is_broken(request: Request, index: Size, columns: [Int]) -> Bool {
   links = request.reading.relationships[index].links
   links.any(link => columns[link.from] + link.distance > columns[link.to])

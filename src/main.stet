@@ -220,9 +220,13 @@ fn fit(take poem: Poem, options: FitOptions) {
   request = request_for(poem, options)
   wishes = wishes_for(request.poem, options)
   cut = cutting.cut(request, wishes)
-  fitted = fitting.fit(request, options.width)
+  number_width = cut.number_width(request, wishes)
+  fitted = fitting.fit_with_numbers(request, options.width, number_width)
   if cut is :too_tall(height, shortest) {
-    if fitted is :too_wide(narrowest) { tell(report.too_wide(request, options.width, narrowest)) }
+    if fitted is :too_wide(narrowest) {
+      tell(report.too_wide(request, wishes, options.width, number_width, narrowest))
+    }
+
     message = report.too_tall(request, wishes, height, shortest)
     fail Stop { exit_code: no_fit, message }
   }
@@ -251,7 +255,7 @@ fn fit(take poem: Poem, options: FitOptions) {
     }
     :too_wide(narrowest) => fail Stop {
       exit_code: no_fit,
-      message: report.too_wide(request, options.width, narrowest),
+      message: report.too_wide(request, wishes, options.width, number_width, narrowest),
     }
   }
 }

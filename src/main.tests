@@ -781,6 +781,75 @@ test "a pin that leaves no room for a number is named" with scenarios {
   })
 }
 
+test "a page that's too narrow for the last number is refused" with scenarios {
+  (count, narrowest) = each((2, 6), (9, 6), (10, 8), (99, 8), (100, 10))
+  input = "a\n".repeat(3 * count)
+  stderr = """
+    poemfit: the poem doesn't fit in {narrowest - 1} columns.
+    The last card's number takes {narrowest} columns.
+    The narrowest width that works is {narrowest}.
+
+    """
+  command = "fit --height 5 --number --width"
+  with_tool(() => {
+    expect run_command("{command} {narrowest - 1}", input) == CommandResult { exit_code: 1, stderr }
+    expect run_command("{command} {narrowest}", input).stdout.ends_with("\n\n{count} of {count}\n")
+    expect run_command("{command} 1", input: "a\nb\n") == CommandResult { stdout: "a\nb\n" }
+  })
+}
+
+test "the narrowest width has room for both the words and the numbers" with scenarios {
+  (word, narrowest) = each(("rain", 6), ("morning", 7))
+  with_tool(() => {
+    expect run_command("fit -w 3 --cut 2 --number", input: "{word}\na\n").stderr == """
+      poemfit: the poem doesn't fit in 3 columns.
+      The last card's number takes 6 columns.
+      These lines are too wide, whatever is released:
+        line 1 needs {word.size} columns for its words
+      The narrowest width that works is {narrowest}.
+
+      """
+  })
+}
+
+test "the width and the height of a refusal work together" with scenarios {
+  input = "a\n".repeat(10)
+  stderr = """
+    poemfit: the poem doesn't fit in 7 columns.
+    The last card's number takes 8 columns.
+    The narrowest width that works is 8.
+    poemfit: the poem doesn't fit on cards of 2 lines.
+    A card's number takes 2 lines.
+    The shortest height that works is 3.
+
+    """
+  with_tool(() => {
+    expect run_command("fit -w 7 --height 2 --number", input)
+      == CommandResult { exit_code: 1, stderr }
+    expect run_command("fit -w 8 --height 3 --number", input).exit_code == 0
+  })
+}
+
+test "a pin isn't blamed for columns that the numbers take anyway" with scenarios {
+  with_tool(() => {
+    run = run_command("fit -w 5 --align 1-2:5 --cut 2 --number", input: "abc d\na   bc\n")
+    expect run.stderr.ends_with("takes 6 columns.\nThe narrowest width that works is 6.\n")
+  })
+}
+
+test "the width that's promised for a release has room for the cards that it adds" with scenarios {
+  // The pin forces a cut inside a stanza, which puts the last three stanzas on two cards.
+  input = "a\nb\nc\nd\ne\nf\n\n".repeat(7) + "a\nb\nabcde f\n\ng     hi\nj\nk\n\nl\nm\nn\n"
+  command = "fit --height 8 --number --release all --align 52,54:7"
+  with_tool(() => {
+    expect run_command("{command} -w 8", input).stderr.contains("is on 9 cards")
+    expect run_command("{command} -w 7", input).stderr
+      .contains("With own-1 released, it fits in 8 columns.")
+    expect run_command("{command} -w 7 --release own-1", input).exit_code == 1
+    expect run_command("{command} -w 8 --release own-1", input).stderr.contains("is on 10 cards")
+  })
+}
+
 test "the help has --number" with scenarios {
   with_tool(() => {
     expect run_command("fit --help").stdout.contains("\n  --number  ")

@@ -1,7 +1,7 @@
 // All that the command says about a poem. Here, lines and columns count from 1.
 import unicode
 import ./blame { Blame, LongLine, tall_pins }
-import ./cards { Card }
+import ./cards { Card, has_words }
 import ./choices { BadChoice }
 import ./cutting { Wishes }
 import ./fitting { Request }
@@ -120,9 +120,21 @@ fn line_range(card: Card) -> Text {
   if first == last { "line {first}" } else { "lines {first}-{last}" }
 }
 
-pub fn too_wide(request: Request, width: Int, narrowest: Int) -> Text {
-  blame = Blame.of(request, width)
+pub fn too_wide(
+  request: Request,
+  wishes: Wishes,
+  width: Int,
+  number_width: Int,
+  narrowest: Int,
+) -> Text {
+  proved require every line in wishes.own_cuts { has_words(request.poem, line) }
+
+  blame = Blame.of(request, width, number_width)
   var text = "the poem doesn't fit in {width.with_noun("column")}.\n"
+  if number_width > width {
+    text.add("The last card's number takes {number_width} columns.\n")
+  }
+
   if not blame.long_lines.is_empty() {
     text.add("These lines are too wide, whatever is released:\n")
     for long_line in blame.long_lines { text.add("  {describe_long_line(long_line, blame)}\n") }
@@ -130,9 +142,10 @@ pub fn too_wide(request: Request, width: Int, narrowest: Int) -> Text {
 
   if not blame.pins.is_empty() {
     to_release = blame.to_release.map(pin => request.reading.names[pin]).join(",")
+    relieved_width = blame.width_once_released(request, wishes)
     text.add("These pins make it too wide:\n")
     text.add(listing(request.poem, request.reading, blame.pins))
-    text.add("With {to_release} released, it fits in {blame.relieved_width} columns.\n")
+    text.add("With {to_release} released, it fits in {relieved_width} columns.\n")
   }
 
   text + "The narrowest width that works is {narrowest}."
