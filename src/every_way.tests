@@ -80,6 +80,20 @@ pub fn Job.printed(self, way: Way) -> Text {
   way.cards.map(((first, last)) => @page[first - 1..last].join("\n") + "\n").join("\u{c}")
 }
 
+// With --number, each of several cards ends with an empty line and then its number, flush right.
+pub fn Job.numbered(self, way: Way, width: Int) -> Text {
+  if way.cards.size < 2 { return @printed(way) }
+
+  var faces = List<Text>()
+  for at, (first, last) in way.cards {
+    number = "{at + 1} of {way.cards.size}"
+    foot: List<Text> = ["", " ".repeat(width - number.size) + number]
+    faces.push((@page[first - 1..last] + foot).join("\n") + "\n")
+  }
+
+  faces.join("\u{c}")
+}
+
 pub fn Job.told(self, way: Way) -> Text {
   if way.cards.size < 2 { return "" }
 

@@ -943,3 +943,57 @@ test "a poem is cut in the best of all the ways, at every height" (seed: u32) wi
     }
   })
 }
+
+// The height of the tallest card that was printed.
+fn height_of(printed: Str) -> Int {
+  printed.split_text("\u{c}").map(face => face.count("\n")).max() else 0
+}
+
+// This has short lines, so that its numbers may be wider than it is.
+fn random_narrow_poem(edit rng: random.Rng) -> Text {
+  List.filled_by(rng.below(12), _ => ["a\n", " b\n", "a b\n", "\na\n"][rng.below(4)]).join("")
+}
+
+test "numbered cards are the best that fit, as they're measured on the page" (seed: u32)
+    with scenarios {
+  var rng = random.new(seed)
+  input = if rng.below(2) == 0 { random_stanzas(edit rng) } else { random_narrow_poem(edit rng) }
+  (request, choices) = random_choices(input, edit rng)
+  narrowest = if fitting.fit(request, 0) is :too_wide(least) { least } else { 1 }
+  width = narrowest + rng.below(7)
+  trace((input, width, choices))
+  with_tool(() => {
+    uncut = run_command("fit -w {width}{choices}", input)
+    page = uncut.stdout.lines().map(line => Text(line))
+    lines = lines_of_words(page)
+    cuts = lines.filter(line => line != lines[0] and rng.below(15) == 0)
+    command = "fit -w {width}{choices} --number" + cuts.map(line => " --cut {line}").join("")
+    job = Job { page, ties: ties_of(request), own_cuts: cuts }
+    ways = job.ways().sorted_by(way => job.rank(way))
+    printouts = ways.map(way => job.numbered(way, width))
+    heights = printouts.map(printed => height_of(printed))
+    shortest = heights.min() else panic("there's no way to cut it")
+    for height in 1..=page.size + 3 {
+      run = run_command("{command} --height {height}", input)
+      best = heights.find_where(tall => tall <= max(height, shortest)) else panic("none fits")
+      needed = width_of(printouts[best].replace("\u{c}", ""))
+      if shortest <= height and needed <= width {
+        stderr = uncut.stderr + job.told(ways[best])
+        expect run == CommandResult { stdout: printouts[best], stderr }
+        continue
+      }
+
+      expect run.exit_code == 1 and run.stdout == ""
+      expect run.stderr.lines().filter(line => line.contains(" that works is ")).join("")
+        == (if needed > width { "The narrowest width that works is {needed}." } else { "" })
+          + (if shortest > height { "The shortest height that works is {shortest}." } else { "" })
+
+      // Unless the card is too short for any number, releasing the pins that are named is enough.
+      if 3 <= height < shortest {
+        unnamed = job.ties.filter(tie => row_named(tie.name, run.stderr) is none)
+        relieved = Job { ..job, ties: unnamed }
+        expect relieved.ways().any(way => height_of(job.numbered(way, width)) <= height)
+      }
+    }
+  })
+}
