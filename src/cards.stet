@@ -62,7 +62,12 @@ pub fn write(poem: Poem, columns: [Int], cards: [Card], is_numbered: Bool, width
 fn foot(place: Int, total: Int, width: Int) -> Text {
   claim result.bytes == foot_text(place, total, width)
 
-  "\n" + number(place, total).pad_start(width) + "\n"
+  // It's two lines, and the second fills the page if the number has room.
+  claim result.bytes.count(byte => byte == '\n') == 2
+  claim if number_text(place, total).size <= width { result.size == width + 2 }
+
+  label = number(place, total)
+  "\n" + " ".repeat(width - label.size) + label + "\n"
 }
 
 fn number(place: Int, total: Int) -> Text { "{place} of {total}" }

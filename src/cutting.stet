@@ -1,7 +1,7 @@
 // Cuts a poem into cards, or refuses it for its height.
 import ./cards {
   Card, are_no_taller, begins_a_card, cards_text, divided, fit_height, foot_height, has_words,
-  is_at_top, number_width, share_out,
+  is_at_top, number_width, numbers_fit, share_out,
 }
 import ./fitting { Request }
 import ./grouping
@@ -68,6 +68,13 @@ pub fn cut(request: Request, wishes: Wishes) -> Outcome {
   by_hand = divided(poem, is_own)
   height = wishes.height else return :cut(by_hand)
 
+  // If the poet's cuts make several cards, so does every other way.
+  prove every cards: List<Card> {
+    if is_allowed(request, wishes.own_cuts, cards) { has_no_fewer(by_hand, cards) }
+  } by {
+    makes_own_cuts(request, wishes.own_cuts, by_hand, cards)
+  }
+
   // A lone card has no number, so it may fit where several wouldn't.
   if by_hand is [only] and only.height() <= height { return :cut(by_hand) }
 
@@ -98,6 +105,8 @@ pub fn cut(request: Request, wishes: Wishes) -> Outcome {
 pub fn Outcome.number_width(self, request: Request, wishes: Wishes) -> Int {
   proved require every line in wishes.own_cuts { has_words(request.poem, line) }
 
+  claim @takes(wishes.is_numbered, result)
+
   if not wishes.is_numbered { return 0 }
 
   match self {
@@ -109,6 +118,13 @@ pub fn Outcome.number_width(self, request: Request, wishes: Wishes) -> Int {
       number_width(chosen.size)
     }
   }
+}
+
+// Whether its numbers need just this many columns. That's left open if it's too tall for them.
+pub spec fn Outcome.takes(self, is_numbered: Bool, columns: Int) -> Bool {
+  if not is_numbered or self is :whole { return columns == 0 }
+  :cut(cards) = self else return true
+  every width: Size { numbers_fit(cards.size, width) == (columns <= width) }
 }
 
 // The stretches that the pins hold together. They're the cards that making every allowed cut gives.
@@ -164,4 +180,18 @@ proof fn stays_whole(request: Request, own_cuts: Set<Size>, block: Card, cards: 
   claim if is_allowed(request, own_cuts, cards) {
     any card in cards { card.first <= block.first and block.last <= card.last }
   }
+}
+
+// Whether `cards` is only a lone card if `by_hand` is the same one.
+spec fn has_no_fewer(by_hand: [Card], cards: [Card]) -> Bool {
+  cards.size != 1 or (by_hand.size == 1 and by_hand[0] == cards[0])
+}
+
+proof fn makes_own_cuts(request: Request, own_cuts: Set<Size>, by_hand: [Card], cards: [Card]) {
+  require share_out(request.poem, by_hand)
+  require every card in by_hand {
+    is_at_top(request.poem, card.first) or own_cuts.has(card.first)
+  }
+
+  claim if is_allowed(request, own_cuts, cards) { has_no_fewer(by_hand, cards) }
 }

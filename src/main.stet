@@ -150,9 +150,27 @@ fn fit(take poem: Poem, options: FitOptions) {
     asked.poem == old poem and is_asked_for(asked, options) and width == options.width
   }
 
-  // It's cut as the poet asked, too.
+  // It's cut as the poet asked, too. Other cuts are only tried to work out a refusal.
   claim before cutting.cut(asked, wishes) {
-    asked.poem == old poem and is_asked_for(asked, options) and are_wished_for(wishes, options)
+    cutting.cut called
+      or (asked.poem == old poem
+        and is_asked_for(asked, options)
+        and are_wished_for(wishes, options))
+  }
+
+  claim before print(_) { cutting.cut.calls.size == 1 }
+
+  // A page is asked for just the room that its cards' numbers take, so none runs off its edge.
+  claim before fitting.fit_with_numbers(_, _, needed) {
+    any cutting.cut(_, wishes) returned cut {
+      are_wished_for(wishes, options) and cut.takes(options.number, needed)
+    }
+  }
+
+  claim before print(_) {
+    after cutting.cut(_, _) returned :cut(chosen) {
+      not options.number or cards.numbers_fit(chosen.size, options.width)
+    }
   }
 
   // A refused poem isn't printed, even in part.
