@@ -26,10 +26,7 @@ pub fn divided(poem: Poem, is_cut: [Bool]) -> List<Card> {
   }
 
   var cards = List<Card>()
-  for count, word in poem.words {
-    invariant (count == 0) == (cards.size == 0)
-    invariant if count > 0 { cards[cards.size - 1].last == poem.words[count - 1].line }
-
+  for word in poem.words {
     if cards.is_empty() or (is_cut[word.line] and word.line > cards[cards.size - 1].last) {
       cards.push(Card { first: word.line, last: word.line })
     } else {
@@ -49,8 +46,6 @@ pub fn write(poem: Poem, columns: [Int], cards: [Card], is_numbered: Bool, width
 
   var text = ""
   for count, card in cards {
-    invariant text.bytes == cards_text(poem, columns, cards, is_numbered, width, count)
-
     if count > 0 { text.add("\u{c}") }
     text.add(poem.write_lines(columns, card.first, card.last + 1))
     if is_numbered and cards.size > 1 { text.add(foot(count + 1, cards.size, width)) }

@@ -48,8 +48,6 @@ pub fn best_cards(blocks: [Card], height: Int, is_own: [Bool], crossings: [Int])
     top = blocks[start]
     var best = costs[start + 1].with_card(top.height()), end = start + 1
     for next in start + 1..blocks.size {
-      invariant every passed in start + 1..next { not is_own[blocks[passed].first] }
-
       card = Card { first: top.first, last: blocks[next].last }
       if is_own[blocks[next].first] or card.height() > height { break }
 

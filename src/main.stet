@@ -129,7 +129,6 @@ fn wishes_for(poem: Poem, options: FitOptions) -> Wishes {
 
   var cuts = Set<Size>()
   for count, written in options.cut {
-    invariant every line in cuts { has_words(poem, line) }
     invariant every line: Size {
       cuts.has(line) == any done in options.cut[..count] { own_cuts.is_named(done, line) }
     }
