@@ -146,6 +146,18 @@ expect_exit 0 timeout 5 "$PROGRAM" fit --width 4 --height 9999 poem
 expect_cards 5000
 expect_text err 'card 2: lines 5001-10000; begins inside a stanza'
 
+# Numbered, each of those lines has a card to itself, and the last number fills the page.
+expect_exit 0 timeout 5 "$PROGRAM" fit --width 14 --height 3 --number poem
+awk 'BEGIN {
+  for (card = 1; card <= 10000; card++) {
+    printf "%sdrip\n\n%14s\n", (card > 1 ? "\f" : ""), card " of 10000"
+  }
+}' | cmp - out
+
+expect_exit 1 timeout 5 "$PROGRAM" fit --width 13 --height 3 --number poem
+expect_text err 'The narrowest width that works is 14.'
+[ ! -s out ]
+
 expect_exit 2 "$PROGRAM" fit --width 30 missing
 expect_text err 'no such file or folder'
 
