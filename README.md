@@ -159,6 +159,45 @@ given allows for your own cuts. If the poem is too wide as well, that refusal co
       voices-1  lines 7-11  a parallel voice runs down column 37: "I", "counting", "one" and 2 more
     The shortest height that works is 5.
 
+## Numbering the cards
+With `--number`, each card ends with an empty line and then its number, flush right on the page. A
+poem that goes on one card gets no number, and is printed as it is without the option.
+
+    $ out/poemfit fit examples/night-ward.txt --width 44 --height 8 --number 2> /dev/null | cat -v
+    Night Ward
+
+    the trolley
+                comes softly
+                             down the hall
+
+                                          1 of 3
+    ^LI am awake                I am asleep
+    counting the tiles        counting the boats
+    one lamp                  one moon
+                              and the tide
+    holds on                  lets go
+
+                                          2 of 3
+    ^Lbreathe in              and wait
+    breathe out slowly          and wait
+    again               and here is morning
+                                    morning
+
+                                          3 of 3
+
+Those two lines count in `--height`, so numbering can move the cuts, or take more cards. If there's
+no room for them, no poem is printed.
+
+    $ out/poemfit fit examples/night-ward.txt --width 44 --height 6 --pin all --number
+    poemfit: the poem doesn't fit on cards of 6 lines.
+    A card's number takes 2 lines.
+    These pins make it too tall:
+      voices-1  lines 7-11  a parallel voice runs down column 37: "I", "counting", "one" and 2 more
+    The shortest height that works is 7.
+
+A page that's narrower than the last number is refused too. `2 of 2` takes 6 columns, and `10 of 10`
+takes 8.
+
 ## Exit codes
 The exit code is 0 if the poem was printed, 1 if it's too wide or too tall, 2 for a wrong option or
 input that can't be read, and 3 if the poem, the list of cards, or a message about what gave way or
@@ -189,11 +228,15 @@ the words, and the relationships that were found, as given.
   none, that message isn't made.
 - A poem that already fits keeps each word in its column, and nothing gives way.
 - A poem is refused for its width only if no placing of its words fits the page, meets the pins'
-  conditions, and keeps words apart and lines in order. Such a placing exists at the width that's
-  worked out for the refusal, and at no narrower one.
+  conditions, and keeps words apart and lines in order, or if the chosen cards' numbers are too wide.
+  There's room for both at the width that's worked out for the refusal, and at no narrower one.
 - With `--height` or `--cut`, the cards have every line of words exactly once, in order, with a form
-  feed between each card and the next. None is taller than `--height`, or begins or ends with a
-  blank line. Each `--cut` begins a card, and with no `--height` there are no other cuts.
+  feed between each card and the next. None is taller than `--height`, counting any number, or
+  begins or ends with a blank line. Each `--cut` begins a card, and with no `--height` there are no
+  other cuts.
+- With `--number`, each of several cards ends with an empty line, and then its own place and the
+  count of cards. That ends in the page's last column, and is never wider than the page. Nothing else
+  is added. A poem that can go on one card does, and has no number.
 - No pin but a margin is split between cards, except by a `--cut`.
 - The relationships that are found for each cut are exactly those that count and that it goes
   through. If there's more than one card, the run only succeeds once a message about them has been
@@ -215,8 +258,10 @@ tabs, wide and invisible characters, accents, two voices, winding channels and `
 - Finding relationships, naming them and putting them in order, and all of `read`.
 - That a channel's straight stretches stay two columns wide, what's left of a relationship that gave
   way, keeping stairs even, and sharing out the space.
-- That the cuts are the best by the six rules, and that cutting moves no word from the column that
-  it would have had. Random poems are compared, at every height, with a model that tries every way.
+- That the cuts are the best by the six rules, and that cutting and numbering move no word from the
+  column that it would have had. Random poems are compared, at every height, with a model that tries
+  every way.
+- How wide the numbers are taken to be for a poem that's too tall, or once pins are released.
 - Which lines and pins a refusal blames, the text of every message, and the exit codes.
 - That the command doesn't crash.
 
@@ -228,3 +273,6 @@ lines with eight words each took about 4 seconds.
 Cutting 10,000 lines into cards adds about a tenth of a second at most, unless thousands of
 relationships have to be named at every cut. That time grows with the length times the height, so
 100,000 lines on cards of 99,999 took 8 seconds.
+
+Numbering adds no time to speak of, but each number's line is as long as the page is wide. So with a
+`--width` in the billions, it can run out of memory, and end with exit code 102.
