@@ -4,9 +4,10 @@
 - **Does a card's number count in `--height`?** The ticket doesn't say, but rule 11 has no card
   taller than I asked. So the number and its empty line count, and `--number` can move the cuts, add
   cards, or get a poem refused that would have gone on cards without it.
-- **What if the page is narrower than a number,** as 7 columns are for `10 of 10`? Rule 2 has nothing
-  wider than the card, and rule 14 has a number on each, so the poem is refused for its width. The
-  cuts never depend on the width, so a worse way of cutting isn't tried for its shorter numbers.
+- **What if the page is narrower than a number,** as 7 columns are for `10 of 10`? Rule 2 has
+  nothing wider than the card, and rule 14 has a number on each, so the poem is refused for its
+  width. The cuts never depend on the width, so a worse way of cutting isn't tried for its shorter
+  numbers.
 
 ## Rules that must always hold
 1. No word of mine is changed, dropped, reordered or moved to another line, and no two run together.
@@ -29,8 +30,8 @@
     of every cut through a relationship that isn't a margin and that I haven't released.
 13. My poem is refused for its height only if no way of cutting it works. The height that I'm then
     given works, and no shorter one does.
-14. When I ask for numbers and my poem is printed on several cards, each card says truly which one it
-    is and how many there are.
+14. When I ask for numbers and my poem is printed on several cards, each card says truly which one
+    it is and how many there are.
 15. Numbering changes no word of my poem, and moves none to another column.
 
 ## Other rules

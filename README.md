@@ -228,15 +228,16 @@ the words, and the relationships that were found, as given.
   none, that message isn't made.
 - A poem that already fits keeps each word in its column, and nothing gives way.
 - A poem is refused for its width only if no placing of its words fits the page, meets the pins'
-  conditions, and keeps words apart and lines in order, or if the chosen cards' numbers are too wide.
-  There's room for both at the width that's worked out for the refusal, and at no narrower one.
+  conditions, and keeps words apart and lines in order, or if the chosen cards' numbers are too
+  wide. There's room for both at the width that's worked out for the refusal, and at no narrower
+  one.
 - With `--height` or `--cut`, the cards have every line of words exactly once, in order, with a form
   feed between each card and the next. None is taller than `--height`, counting any number, or
   begins or ends with a blank line. Each `--cut` begins a card, and with no `--height` there are no
   other cuts.
 - With `--number`, each of several cards ends with an empty line, and then its own place and the
-  count of cards. That ends in the page's last column, and is never wider than the page. Nothing else
-  is added. A poem that can go on one card does, and has no number.
+  count of cards. That ends in the page's last column, and is never wider than the page. Nothing
+  else is added. A poem that can go on one card does, and has no number.
 - No pin but a margin is split between cards, except by a `--cut`.
 - The relationships that are found for each cut are exactly those that count and that it goes
   through. If there's more than one card, the run only succeeds once a message about them has been
