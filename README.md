@@ -204,50 +204,55 @@ input that can't be read, and 3 if the poem, the list of cards, or a message abo
 changed, couldn't be written. A closed pipe, as with `| head`, ends it with 141.
 
 ## What's proved, and what's tested
-The proofs cover every run of `fit` that doesn't crash. They take the columns that were measured for
-the words, and the relationships that were found, as given.
+The proofs are about `fit`. They start from the columns that were measured for the words, and the
+relationships that were found. They leave two things to the tests:
+- **Refusals.** The parts that decide on a refusal are proved. That the command refuses only when
+  they say so, and doesn't crash, is only tested.
+- **Messages.** The lists, widths and heights below are proved to be worked out correctly. That a
+  message then says just what was worked out is only tested.
 
-**Proved**
-- The words that are read from a line are just those that white space divides it into, less any that
-  are all invisible. What's printed is those words, unchanged and in order on their lines, with the
-  spaces that bring each to its fitted column. A refused poem isn't printed at all.
-- Those columns fit the page, keep each line's words apart, and keep each line right of those that
-  it began right of.
-- `--pin` and `--release` apply as described above, and a name is refused just when it's unknown or
-  given to both. An `--align` that's accepted has just the words that cover its column on its lines,
-  and is pinned unless it's released by its name or as `own`.
-- Each relationship that's pinned, or is held and doesn't give way, keeps what the table above says.
-  src/meaning.stet has the exact terms.
-- The relationships that give way are exactly the held ones whose conditions aren't met. If there
-  are any, the run only succeeds once a message about them has been written.
-- One gives way only if no placing of the words has room for it, beside the pins, the phrases that
-  stayed whole and the earlier relationships that were held. Nothing gives way at the width that's
-  worked out for that message, or at any wider one. Phrases stay whole if they all can.
-- The changes of spacing that are found are exactly those described above, each once and in order.
-  If there are any, the run only succeeds once a message about them has been written. If there are
-  none, that message isn't made.
+**Proved of the words**
+- Every word is printed unchanged, in order and on the line that it was on. A word is whatever
+  stands between white space, unless it's all invisible. A refused poem isn't printed at all.
+- The poem fits the page, and no two words run together. A line that began to the right of another
+  still does.
 - A poem that already fits keeps each word in its column, and nothing gives way.
-- A poem is refused for its width only if no placing of its words fits the page, meets the pins'
-  conditions, and keeps words apart and lines in order, or if the chosen cards' numbers are too
-  wide. There's room for both at the width that's worked out for the refusal, and at no narrower
-  one.
-- With `--height` or `--cut`, the cards have every line of words exactly once, in order, with a form
-  feed between each card and the next. None is taller than `--height`, counting any number, or
-  begins or ends with a blank line. Each `--cut` begins a card, and with no `--height` there are no
-  other cuts.
-- With `--number`, each of several cards ends with an empty line, and then its own place and the
-  count of cards. That ends in the page's last column, and is never wider than the page. Nothing
-  else is added. A poem that can go on one card does, and has no number.
-- No pin but a margin is split between cards, except by a `--cut`.
-- The relationships that are found for each cut are exactly those that count and that it goes
-  through. If there's more than one card, the run only succeeds once a message about them has been
-  written.
-- A poem is refused for its height only if no way of cutting it works. One works at the height
-  that's worked out for the refusal, and none at a shorter one.
+- No phrase is pulled apart if there's a way to keep them all whole.
 
-A relationship's *conditions* are the distances that the program keeps for it. They're proved to be
-enough to keep it. That they ask no more than they should is proved for every kind but channels, for
-which it's only tested.
+**Proved of the relationships**
+- `--pin` and `--release` apply as described above. A name is refused just when it's unknown, or is
+  given to both.
+- An `--align` that's accepted has just the words that cover its column on its lines. It's pinned
+  unless you release it, by its name or as `own`.
+- A relationship keeps what the table above says, unless you release it or it gives way. A pinned
+  one never gives way. But if a stair's steps are all one size and some of its lines overlap, none
+  of them counts as dropping from the end of another. src/meaning.stet has the exact terms.
+- A relationship gives way only if there's no room for it beside the pins, the phrases that stayed
+  whole and the earlier relationships that were held. Nothing gives way at the width that you're
+  then given, or at any wider one.
+- A poem is refused for its width only if no placing of its words fits, with the pins held, the
+  words apart and the indents in order, or if the chosen cards' numbers are too wide. The width that
+  you're then given is the narrowest with room for both the words and the numbers.
+
+The room that the program sets aside for a channel is proved to be enough. That it's no more than
+the channel needs is only tested. Where there's a channel, those last two rules take it on trust.
+
+**Proved of the cards**
+- The cards have every line of words exactly once, in order, with a form feed between each card and
+  the next. None begins or ends with a blank line, or is taller than `--height`, even with a number.
+- Each `--cut` begins a card. Without `--height`, there are no other cuts.
+- No pin but a margin is split between cards, except by a `--cut`.
+- With `--number`, each of several cards ends with an empty line, and then its true place and the
+  count of cards. The number fits the page and ends in its last column. Nothing else is added.
+- A poem that can go on one card does, and has no number.
+- A poem is refused for its height only if no way of cutting it works. The height that you're then
+  given is the shortest that works.
+
+**Proved of what you're told.** If there's any of these to tell, the command only succeeds once a
+message about it has been written. Each list is complete, and has nothing that didn't happen.
+- The relationships that gave way.
+- The changes of spacing that are described above, each once and in order.
+- The cards, if there are several, and the relationships that each cut goes through.
 
 **Only tested,** on examples, and for the most part on random poems at every width too. Those have
 tabs, wide and invisible characters, accents, two voices, winding channels and `--align`s.
@@ -258,13 +263,13 @@ tabs, wide and invisible characters, accents, two voices, winding channels and `
 - Which texts, `--align`s and `--cut`s are refused.
 - Finding relationships, naming them and putting them in order, and all of `read`.
 - That a channel's straight stretches stay two columns wide, what's left of a relationship that gave
-  way, keeping stairs even, and sharing out the space.
+  way, and sharing out the space.
+- Keeping stairs even. One can come out uneven though there's room, as REVIEWS.md shows.
 - That the cuts are the best by the six rules, and that cutting and numbering move no word from the
   column that it would have had. Random poems are compared, at every height, with a model that tries
   every way.
 - How wide the numbers are taken to be for a poem that's too tall, or once pins are released.
-- Which lines and pins a refusal blames, the text of every message, and the exit codes.
-- That the command doesn't crash.
+- Which lines and pins a refusal blames, and the exit codes.
 
 ## Speed
 Most poems of 10,000 lines take under half a second. Time grows with the square of the length where
