@@ -145,6 +145,22 @@ test "--pin all doesn't hold a refrain that the reading misses, and --align does
   })
 }
 
+test "a stanza stays centered under a title that's half a column off" with scenarios {
+  input = "{" ".repeat(38)}Night\n\n{" ".repeat(27)}the lamp is low in my room\n"
+    + "{" ".repeat(32)}a trolley waits\n{" ".repeat(37)}listen\n"
+  stdout = """
+               Night
+
+    the lamp is low in my room
+         a trolley waits
+              listen
+
+    """
+  with_tool(() => {
+    expect run_command("fit --width 26 --pin all", input) == CommandResult { stdout }
+  })
+}
+
 // The second stair has to begin between the first two lines of the first.
 const two_stairs = """
   the night nurse
