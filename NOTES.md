@@ -33,6 +33,8 @@
 14. When I ask for numbers and my poem is printed on several cards, each card says truly which one
     it is and how many there are.
 15. Numbering changes no word of my poem, and moves none to another column.
+16. A centered stanza is never hidden by what happens to stand near it, apart from the misses that
+    README.md lists.
 
 ## Other rules
 ### Reading the text
@@ -52,6 +54,8 @@
   unless that's the same word. A word inside a phrase only counts if it's repeated directly over or
   under itself, or if a phrase hangs directly under it that doesn't begin a line of an even stair.
 - Voices, ends, centers and channels take three lines, each at most four lines from the next.
+- Lines are centered if each one's middle is within half a column of the first's. Two such runs of
+  lines that share a line are one center, so a title may join the stanza under it.
 - A gap is part of one voice or channel at most.
 - A voice needs two lines with text to its left. Voices that never share a line have to take turns
   between just two margins.

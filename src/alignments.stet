@@ -71,38 +71,60 @@ pub fn centered_lines(poem: Poem) -> List<Relationship> {
   claim are_faithful(poem, result, written(poem))
 
   phrases = phrase_columns(poem)
-  var found = List<Relationship>(), block = List<Row>()
-  for row in poem.rows() {
-    is_one_phrase = phrases[row.last] == phrases[row.first]
-    if not is_one_phrase or not continues_block(poem, block, row) {
-      if centered(poem, block) is some(relationship) { found.push(relationship) }
-      block.clear()
-    }
+  passages = runs(poem.rows(), (above, below) => {
+    are_near(poem, above.first, below.first)
+      and [above, below].all(row => phrases[row.last] == phrases[row.first])
+  })
 
-    if is_one_phrase { block.push(row) }
+  var found = List<Relationship>()
+  for rows in passages {
+    for block in centered_blocks(poem, rows) {
+      found.push(centered(poem, rows[block.start..block.end]))
+    }
   }
 
-  if centered(poem, block) is some(relationship) { found.push(relationship) }
   found
 }
 
-fn continues_block(poem: Poem, block: [Row], row: Row) -> Bool {
-  [top, ..] = block else return true
-  are_near(poem, block[block.size - 1].first, row.first)
-    and (twice_middle(poem, row) - twice_middle(poem, top)).abs() <= 1
+// The rows from `start` up to, but not including, `end`.
+data Block { start: Size, end: Size }
+
+// Any row may begin a block, since the one above it may be a title that's a little off. Blocks that
+// share a row are joined.
+fn centered_blocks(poem: Poem, rows: [Row]) -> List<Block> {
+  var blocks = List<Block>(), end_by_middle = Map<Int, Size>()
+  for start, top in rows {
+    // This would only find the rest of an earlier block, and take as long to do it.
+    middle = twice_middle(poem, top)
+    if end_by_middle.get(middle) is some(reached) and start < reached { continue }
+
+    var end = start + 1
+    while end < rows.size and (twice_middle(poem, rows[end]) - middle).abs() <= 1 { end += 1 }
+    end_by_middle[middle] = end
+
+    indent = poem.words[top.first].column
+    is_flush_left = rows[start..end].all(row => poem.words[row.first].column == indent)
+    if end - start < least_lines or is_flush_left { continue }
+
+    if edit blocks.last() is some(above) and start < above.end {
+      above.end = max(above.end, end)
+    } else {
+      blocks.push(Block { start, end })
+    }
+  }
+
+  blocks
 }
 
 fn twice_middle(poem: Poem, row: Row) -> Int {
   poem.words[row.first].column + poem.words[row.last].end()
 }
 
-fn centered(poem: Poem, block: [Row]) -> Relationship? {
+fn centered(poem: Poem, block: [Row]) -> Relationship {
+  require block.size > 0
   proved require poem.has_rows(block)
 
-  claim if result is some(found) { is_faithful(poem, found, written(poem)) }
-
-  indents = Set.of(block.map(row => poem.words[row.first].column))
-  if block.size < least_lines or indents.size == 1 { return none }
+  claim is_faithful(poem, result, written(poem))
 
   // Each line moves whole, so that neither of its ends leaves the other behind.
   words = words_of(block)

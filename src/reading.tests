@@ -97,3 +97,9 @@ test "three lines with the same middle are centered" {
   expect found(:center, ["aaaaa aa", "  b  b", "   cc"]) == ""
   expect found(:center, ["one", "two", "four"]) == ""
 }
+
+test "centered runs that share a line are one center, and those that only meet are two" {
+  expect found(:center, ["   aa", " bbbbb", "   c", " dddd", "  eee"]) == "aa bbbbb c dddd eee"
+  expect found(:center, ["aaaaa", " bbb", "  c", "    d", "   eee", "  fffff"])
+    == "aaaaa bbb c, d eee fffff"
+}
