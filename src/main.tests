@@ -161,6 +161,56 @@ test "a stanza stays centered under a title that's half a column off" with scena
   })
 }
 
+// "night" and "day" happen to stand over the indented lines.
+const ballad = """
+  The night is long upon the ward,
+      the lamps are low,
+  Nobody speaks a single word
+      as trolleys go.
+
+  I count the tiles above my bed,
+      I count them one by one,
+  Hearing the nurse's tread
+      before the sun.
+
+  The day will come and find me here,
+      light on the floor,
+  Everyone that I hold most dear
+      at the door.
+
+  """
+
+test "a ballad goes on cards by the quatrain, unless the poet aligns them" with scenarios {
+  stderr = """
+    poemfit: the poem is on 3 cards:
+      card 1: lines 1-4
+      card 2: lines 6-9
+      card 3: lines 11-14
+
+    """
+  with_tool(() => {
+    expect run_command("fit --width 40 --height 6 --pin all", input: ballad)
+      == CommandResult { stdout: ballad.replace("\n\n", "\n\u{c}"), stderr }
+
+    aligned_by_hand = run_command("fit --width 40 --height 6 --align 4,7,12:5", input: ballad)
+    expect aligned_by_hand.exit_code == 1
+    expect aligned_by_hand.stderr.ends_with("The shortest height that works is 9.\n")
+  })
+}
+
+test "a ballad's alignments each stay within a quatrain" with scenarios {
+  listing = """
+      margin-1  lines 1, 3, 6 and 3 more  these lines begin in column 1
+      margin-2  lines 2, 4, 7 and 3 more  these lines begin in column 5
+      align-1   lines 1-2 and 4           "night", "the" and "as" begin in column 5
+      align-2   lines 11-12 and 14        "day", "light" and "at" begin in column 5
+
+    """
+  with_tool(() => {
+    expect run_command("read", input: ballad).stdout.cut_text("\n\n").1 == listing
+  })
+}
+
 // The second stair has to begin between the first two lines of the first.
 const two_stairs = """
   the night nurse
