@@ -4,7 +4,7 @@ import random
 import ./poem { Poem }
 import ./reading { Reading }
 import ./relationship { Kind }
-import ./rules { spots }
+import ./rules { Spot, spots }
 
 // The words of each relationship of one kind.
 fn listed(kind: Kind, text: Str) -> List<List<Size>> {
@@ -53,4 +53,62 @@ test "lines that are centered by themselves are in one center, whatever is aroun
 fn are_centered(lines: [Text]) -> Bool {
   twice_middles = lines.map(line => 2 * line.size - line.trim().size)
   twice_middles.all(middle => (middle - twice_middles[0]).abs() <= 1)
+}
+
+// Column 6 begins a line, or follows a gap, or is inside a phrase, or is crossed by a word.
+fn random_column(edit rng: random.Rng) -> Text {
+  lines = ["", "", "      x", "      y", "a     x", "ab    y", "a bcd x", "  bcd z", "all across"]
+  List.filled_by(2 + rng.below(14), _ => lines[rng.below(lines.size)]).join("\n")
+}
+
+fn are_in_one_stanza(page: [Spot], above: Size, below: Size) -> Bool {
+  lines = Set.of(page[above..below + 1].map(spot => spot.line))
+  lines.size == page[below].line - page[above].line + 1
+}
+
+fn begins_phrase(page: [Spot], word: Size) -> Bool {
+  page[word].is_first or page[word].start - page[word - 1].end > 1
+}
+
+// Each two phrases that begin in one column, at most four lines apart, with no other between them.
+fn stacked_phrases(page: [Spot]) -> List<(Size, Size)> {
+  phrases = List.filled_by(page.size, word => Size(word)).filter(word => begins_phrase(page, word))
+  phrases.filter_map(above => {
+    below = try phrases.first_where(word => word > above and page[word].start == page[above].start)
+    if page[below].line - page[above].line <= 4 { (above, below) } else { none }
+  })
+}
+
+// The words that these relationships hold in line with `word`, even by way of each other.
+fn tied_to(word: Size, ties: [List<Size>]) -> Set<Size> {
+  var tied = Set.of([word])
+  for _ in ties {
+    for tie in ties {
+      if tie.any(other => tied.has(other)) { tied.extend(tie) }
+    }
+  }
+
+  tied
+}
+
+test "no alignment ties stanzas that a margin does, and no phrase is let go" (seed: u32) {
+  var rng = random.new(seed)
+  for _ in 0..10 {
+    text = random_column(edit rng)
+    trace(text)
+    (page, alignments) = (spots(text), listed(:align, text))
+    for words in alignments {
+      firsts = words.filter(word => page[word].is_first)
+      expect words.size >= 2 and firsts.size < words.size
+      expect firsts.all(word => are_in_one_stanza(page, firsts[0], word))
+    }
+
+    ties = alignments + listed(:margin, text) + listed(:voices, text)
+    for (above, below) in stacked_phrases(page) {
+      expect tied_to(above, ties).has(below)
+      if are_in_one_stanza(page, above, below) {
+        expect ties.any(tie => tie.has(above) and tie.has(below))
+      }
+    }
+  }
 }
