@@ -35,6 +35,7 @@
 15. Numbering changes no word of my poem, and moves none to another column.
 16. A centered stanza is never hidden by what happens to stand near it, apart from the misses that
     README.md lists.
+17. No alignment that's found ties one stanza to another where their margin already does.
 
 ## Other rules
 ### Reading the text
@@ -53,6 +54,9 @@
 - An alignment takes two words, each at most four lines from the next that counts in its column,
   unless that's the same word. A word inside a phrase only counts if it's repeated directly over or
   under itself, or if a phrase hangs directly under it that doesn't begin a line of an even stair.
+- An alignment is broken between two stanzas if it has the first word of a line in both. A stanza
+  between them in which it has no such word stays with the upper one. A piece is only listed if it
+  has two words or more, and they don't all begin lines. An `--align` is never broken.
 - Voices, ends, centers and channels take three lines, each at most four lines from the next.
 - Lines are centered if each one's middle is within half a column of the first's. Two such runs of
   lines that share a line are one center, so a title may join the stanza under it.

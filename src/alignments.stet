@@ -26,7 +26,7 @@ pub fn margins(poem: Poem) -> List<Relationship> {
 pub fn aligned_starts(poem: Poem, on_even_stairs: Set<Size>) -> List<Relationship> {
   claim are_faithful(poem, result, written(poem))
 
-  phrases = phrase_columns(poem)
+  (phrases, stanzas) = (phrase_columns(poem), stanza_tops(poem))
   var found = List<Relationship>()
   for stack in grouped(poem.indexes(), word => poem.words[word].column) {
     // A word inside a phrase only counts if a phrase hangs directly under it, or it's repeated.
@@ -42,13 +42,30 @@ pub fn aligned_starts(poem: Poem, on_even_stairs: Set<Size>) -> List<Relationshi
       if poem.starts_phrase(word) or is_hung_from or is_repeated { placed.push(word) }
     }
 
-    for words in runs(placed, (above, below) => are_connected(poem, above, below)) {
+    connected = runs(placed, (above, below) => are_connected(poem, above, below))
+    for words in connected.flat_map(run => broken_at_margins(poem, stanzas, run)) {
       is_margin = words.all(word => poem.starts_line(word))
       if words.size >= 2 and not is_margin { found.push(Relationship.rigid(:align, poem, words)) }
     }
   }
 
   found
+}
+
+// Stanzas in which these words begin a line are already held together by their margin, so each
+// gets a piece of its own. Any other stanza stays with the one above it.
+fn broken_at_margins(poem: Poem, stanzas: [Size], words: [Size]) -> List<List<Size>> {
+  var pieces = List<List<Size>>(), piece = List<Size>(), has_margin = false
+  for in_stanza in words.chunks_by(word => stanzas[word]) {
+    if in_stanza.any(word => poem.starts_line(word)) {
+      if has_margin { pieces.push(replace(edit piece, [])) }
+      has_margin = true
+    }
+
+    piece.extend(in_stanza)
+  }
+
+  pieces + [piece]
 }
 
 // Phrases that begin in different columns and end in the same one, as when they're set flush right.
@@ -183,4 +200,15 @@ fn phrase_columns(poem: Poem) -> List<Int> {
   }
 
   columns
+}
+
+// For each word, the line on which its stanza begins.
+fn stanza_tops(poem: Poem) -> List<Size> {
+  var tops = List<Size>(), top = 0
+  for index, word in poem.words {
+    if index == 0 or word.line > poem.words[index - 1].line + 1 { top = word.line }
+    tops.push(top)
+  }
+
+  tops
 }

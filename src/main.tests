@@ -716,8 +716,8 @@ test "each card ends with its number, at the right edge of the page" with scenar
   stderr = """
     poemfit: the poem is on 3 cards:
       card 1: lines 1-2
-      card 2: lines 4-5; cuts align-1
-      card 3: lines 7-8; cuts align-1
+      card 2: lines 4-5
+      card 3: lines 7-8
 
     """
   with_tool(() => {

@@ -103,3 +103,9 @@ test "centered runs that share a line are one center, and those that only meet a
   expect found(:center, ["aaaaa", " bbb", "  c", "    d", "   eee", "  fffff"])
     == "aaaaa bbb c, d eee fffff"
 }
+
+test "an alignment is only broken between stanzas that both have it as a margin" {
+  expect found(:align, ["a a b", "    c", "", "d d e", "    f"]) == "b c, e f"
+  expect found(:align, ["a a b", "    c", "", "d   e"]) == "b c e"
+  expect found(:align, ["    a", "across", "", "b   c", "", "across", "    d"]) == "a c"
+}
