@@ -211,6 +211,37 @@ test "a ballad's alignments each stay within a quatrain" with scenarios {
   })
 }
 
+test "a channel is pinned, whatever other gaps are near it" with scenarios {
+  beside_a_gap = """
+    I wait                          for the morning
+    the nurse          comes      and goes
+    and the long night ends     in rain
+
+    """
+  after_a_full_stop = """
+    Oh.  It is dark outside            now
+              a trolley passes      in the hall
+    I                                sleep
+
+    """
+  (input, width, words, narrowest) = each(
+    (beside_a_gap, 36, `"for", "and" and "in"`, 40),
+    (after_a_full_stop, 30, `"now", "in" and "sleep"`, 35),
+  )
+  stderr = """
+    poemfit: the poem doesn't fit in {width} columns.
+    These pins make it too wide:
+      channel-1  lines 1-3  a white channel runs down before {words}
+    With channel-1 released, it fits in {width} columns.
+    The narrowest width that works is {narrowest}.
+
+    """
+  with_tool(() => {
+    expect run_command("fit --width {width} --pin all", input)
+      == CommandResult { exit_code: 1, stderr }
+  })
+}
+
 // The second stair has to begin between the first two lines of the first.
 const two_stairs = """
   the night nurse
