@@ -112,3 +112,53 @@ test "no alignment ties stanzas that a margin does, and no phrase is let go" (se
     }
   }
 }
+
+// Each line has a few gaps, of very different widths.
+fn random_gaps(edit rng: random.Rng) -> Text {
+  var text = ""
+  for _ in 0..3 + rng.below(5) {
+    text.add(" ".repeat(rng.below(3) * rng.below(6)))
+    for _ in 0..rng.below(5) {
+      text.add("a".repeat(1 + rng.below(6)) + " ".repeat(1 + rng.below([3, 14][rng.below(2)])))
+    }
+
+    text.add("\n")
+  }
+
+  text
+}
+
+// Whether two gaps share some columns, which no word between them stands in. A gap is known by the
+// word after it.
+fn runs_into(page: [Spot], above: Size, below: Size) -> Bool {
+  (top, bottom) = (page[above].line, page[below].line)
+  start = max(page[above - 1].end, page[below - 1].end)
+  end = min(page[above].start, page[below].start)
+  top < bottom <= top + 4
+    and start < end
+    and not page.any(spot => top < spot.line < bottom and spot.start < end and spot.end > start)
+}
+
+test "three gaps that run into each other are a channel, unless one is spoken for" (seed: u32) {
+  var rng = random.new(seed)
+  for _ in 0..20 {
+    text = random_gaps(edit rng)
+    trace(text)
+    (page, channels) = (spots(text), listed(:channel, text))
+    for gaps in channels {
+      expect gaps.size >= 3
+      for at in 1..gaps.size { expect runs_into(page, gaps[at - 1], gaps[at]) }
+    }
+
+    taken = (channels + listed(:voices, text)).join([])
+    expect Set.of(taken).size == taken.size
+
+    free = List
+      .filled_by(page.size, word => Size(word))
+      .filter(word => begins_phrase(page, word) and not page[word].is_first and not taken.has(word))
+    for gap in free {
+      expect not free.any(above => runs_into(page, above, gap))
+        or not free.any(below => runs_into(page, gap, below))
+    }
+  }
+}
