@@ -33,8 +33,8 @@
 14. When I ask for numbers and my poem is printed on several cards, each card says truly which one
     it is and how many there are.
 15. Numbering changes no word of my poem, and moves none to another column.
-16. A centered stanza is never hidden by what happens to stand near it, apart from the misses that
-    README.md lists.
+16. A centered stanza or a channel is never hidden by what happens to stand near it, apart from the
+    misses that README.md lists.
 17. No alignment that's found ties one stanza to another where their margin already does.
 
 ## Other rules
@@ -60,7 +60,10 @@
 - Voices, ends, centers and channels take three lines, each at most four lines from the next.
 - Lines are centered if each one's middle is within half a column of the first's. Two such runs of
   lines that share a line are one center, so a title may join the stanza under it.
-- A gap is part of one voice or channel at most.
+- Two gaps run into each other if they share some columns, and the lines between leave all of those
+  white. Any three that do are a channel, unless one is already in a listed voice or channel.
+- A gap is part of one voice or channel at most. Channels that go by the nearest gap below, and the
+  widest overlap, have first choice.
 - A voice needs two lines with text to its left. Voices that never share a line have to take turns
   between just two margins.
 - A voice's gutter runs from the line before it to the line after it, wherever it was white.

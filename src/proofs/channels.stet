@@ -15,6 +15,13 @@ spec fn follows_a_gap(poem: Poem, word: Int) -> Bool {
     and start(written(poem), word) - end(poem, written(poem), word - 1) > 1
 }
 
+spec fn stands_over(poem: Poem, above: Int, below: Int) -> Bool {
+  was = written(poem)
+  line(poem, above) < line(poem, below)
+    and max(end(poem, was, above - 1), end(poem, was, below - 1))
+      < min(start(was, above), start(was, below))
+}
+
 spec fn runs_into(poem: Poem, above: Int, below: Int) -> Bool {
   was = written(poem)
   from = max(end(poem, was, above - 1), end(poem, was, below - 1))
