@@ -270,6 +270,29 @@ test "even steps that come out uneven are named, unless they're released" with s
   })
 }
 
+// The second stair is the first, moved one step to the right.
+fn like_stairs(step: Int) -> Text {
+  indent = " ".repeat(step)
+  """
+    the night nurse
+    {indent}walks the ward
+    {indent.repeat(2)}and hums
+
+    {indent}the lamp is low
+    {indent.repeat(2)}the blind is drawn
+    {indent.repeat(3)}and I am still awake
+
+    """
+}
+
+test "like stairs that share margins take a size of step that fits them both" with scenarios {
+  (width, step) = each((40, 6), (28, 2))
+  with_tool(() => {
+    expect run_command("fit --width {width}", input: like_stairs(10))
+      == CommandResult { stdout: like_stairs(step) }
+  })
+}
+
 const three_stairs = """
   The nurse comes in
                       with the morning light
