@@ -36,6 +36,7 @@
 16. A centered stanza or a channel is never hidden by what happens to stand near it, apart from the
     misses that README.md lists.
 17. No alignment that's found ties one stanza to another where their margin already does.
+18. Like stairs that share margins stay even whenever one size of step fits them all.
 
 ## Other rules
 ### Reading the text
@@ -85,7 +86,15 @@
 - When a relationship gives way, as much of it as fits is kept, unless it's steps. Each word of an
   alignment lines up with the highest of the others that it has room to.
 - Even steps stay even, and no larger than they were, if there's still room once the relationships
-  are held and the gaps have two columns. Pinning them doesn't promise that.
+  are held, the gaps have two columns and the stairs before them have their sizes. Pinning them
+  doesn't promise that.
+- Like stairs had one size of step, to either side. They're a set if they share a margin, even by way
+  of each other. A released stair is in no set.
+- Stairs take their sizes in turn: the pinned ones first, and then from the top. If that leaves a set
+  uneven, they start again, and each set takes one size before any other stair. That's only kept if
+  it mends a set.
+- The limit: a size is never changed to suit an unlike stair or another set, so those can come out
+  uneven though there's room. I'm told when they do.
 - Each gap keeps two columns where there's room. The rest of the space is shared in proportion among
   indents, gaps and right margins. A poem is never stretched to fill a wider page.
 

@@ -103,6 +103,12 @@ error, after any list of what gave way.
   they're pinned, since other lines may have to begin between theirs. They're listed in the order of
   `read`, unless they were released or are already listed as having given way.
 
+Like stairs, which had one size of step and share margins, all stay even if some one size fits them,
+once the relationships are held and the gaps have two columns. Unlike stairs get a simpler rule. Each
+stair, or set of like stairs, takes its size in turn, and doesn't change it to suit a later one. So a
+later one can come out uneven though there's room, and you're told. Releasing the earlier stair, or
+trying another width, may mend it.
+
 ## Cutting a poem into cards
 `--height 8` lays the poem out on cards of at most 8 lines. It's fitted to the width first, so each
 word keeps its column. Between cards goes a form feed (U+000C), which `cat -v` shows as `^L`. Blank
@@ -264,7 +270,7 @@ tabs, wide and invisible characters, accents, two voices, winding channels and `
 - Finding relationships, naming them and putting them in order, and all of `read`.
 - That a channel's straight stretches stay two columns wide, what's left of a relationship that gave
   way, and sharing out the space.
-- Keeping stairs even. One can come out uneven though there's room, as REVIEWS.md shows.
+- Keeping stairs even. Random like stairs are compared with every size of step that they could have.
 - That the cuts are the best by the six rules, and that cutting and numbering move no word from the
   column that it would have had. Random poems are compared, at every height, with a model that tries
   every way.

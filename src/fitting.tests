@@ -184,6 +184,11 @@ test "even steps stay even, though that leaves a column unused" {
     == "      ccccccc\n   bbbbbbb\naaaaaaa\n"
 }
 
+test "like stairs that are each even needn't take the same size of step" {
+  expect fitted("a\n    b\n        c\n\n\n        d\n            e\n                ffffffff\n", 18)
+    == "a\n   b\n      c\n\n\n      d\n        e\n          ffffffff\n"
+}
+
 test "dropped lines that give way share the room" {
   expect fitted("aaaaa\n      bbbbb\n            ccccc\n", 13)
     == "aaaaa\n    bbbbb\n        ccccc\nsteps-1"

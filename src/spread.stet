@@ -2,9 +2,10 @@
 // margin is a spring that starts closed. They all open together, in proportion to the size that
 // they had, and each stops when it has that size again or runs out of room.
 import ./board { Board, LinkId }
-import ./links { Link, locked }
+import ./links { Link }
 import ./poem { Poem }
 import ./promises { fence_for }
+import ./stairs
 
 // The springs open in this many stages. With more, equal springs get more nearly equal shares.
 const stage_count = 128
@@ -21,32 +22,13 @@ pub fn spread(poem: Poem, even_stairs: [List<Size>], edit board: Board) {
   // A gap of two columns still reads as a pause, so every gap gets that before any gets more.
   for edit gap in gaps { gap.open_to(2, edit board) }
 
-  poem_width = poem.width()
-  for stair in even_stairs { keep_even(poem, stair, poem_width, edit board) }
+  stairs.keep_even(poem, even_stairs, edit board)
 
   var springs = indent_springs(poem, edit board) + gaps + right_margin_springs(poem, edit board)
   for stage in 1..=stage_count {
     for edit spring in springs {
       spring.open_to((spring.full_size * stage + stage_count / 2) / stage_count, edit board)
     }
-  }
-}
-
-// Gives a stair equal steps, if any size of step has room. The best is the one that shrinks with
-// the page, then any that's smaller, and then any that's larger.
-fn keep_even(poem: Poem, stair: [Size], poem_width: Int, edit board: Board) {
-  claim board.is_within(old board)
-
-  step = poem.words[stair[1]].column - poem.words[stair[0]].column
-  best = (step.abs() * min(board.width, poem_width) + poem_width / 2) / poem_width
-  sizes = List.filled_by(step.abs(), index => index + 1)
-  for size in sizes.sorted_by(size => (size > best, (size - best).abs())) {
-    var links = List<Link>()
-    for at in 1..stair.size {
-      links.append(locked(stair[at - 1], stair[at], size * step.sign()))
-    }
-
-    if board.try_hold(links) { return }
   }
 }
 
