@@ -242,6 +242,27 @@ test "a channel is pinned, whatever other gaps are near it" with scenarios {
   })
 }
 
+test "releasing a voice frees it, though a word stands over it" with scenarios {
+  input = """
+    the long night is ended now
+    I am awake              I am asleep
+    counting the tiles      counting the boats
+    one lamp                one moon
+
+    """
+  stdout = """
+    the long night is ended now
+    I am awake              I am asleep
+    counting the tiles  counting the boats
+    one lamp              one moon
+
+    """
+  with_tool(() => {
+    expect run_command("fit --width 38 --release voices-1 --pin all", input)
+      == CommandResult { stdout }
+  })
+}
+
 // The second stair has to begin between the first two lines of the first.
 const two_stairs = """
   the night nurse
