@@ -162,3 +162,23 @@ test "three gaps that run into each other are a channel, unless one is spoken fo
     }
   }
 }
+
+test "no alignment has two words of a voice, and a word outside is tied to the nearest" (
+  seed: u32,
+) {
+  var rng = random.new(seed)
+  for _ in 0..10 {
+    text = random_column(edit rng)
+    trace(text)
+    (page, alignments) = (spots(text), listed(:align, text))
+    for voice in listed(:voices, text) {
+      expect alignments.all(words => words.count(word => voice.has(word)) <= 1)
+
+      // This goes by the margin or by an alignment, so it holds if the voice is released.
+      ties = alignments + listed(:margin, text)
+      for (above, below) in stacked_phrases(page) {
+        if voice.has(above) != voice.has(below) { expect tied_to(above, ties).has(below) }
+      }
+    }
+  }
+}
