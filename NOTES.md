@@ -35,7 +35,8 @@
 15. Numbering changes no word of my poem, and moves none to another column.
 16. A centered stanza or a channel is never hidden by what happens to stand near it, apart from the
     misses that README.md lists.
-17. No alignment that's found ties one stanza to another where their margin already does.
+17. No alignment that's found ties two words of one voice, or ties one stanza to another where their
+    margin already does.
 18. Like stairs that share margins stay even whenever one size of step fits them all.
 
 ## Other rules
@@ -68,8 +69,10 @@
 - A voice needs two lines with text to its left. Voices that never share a line have to take turns
   between just two margins.
 - A voice's gutter runs from the line before it to the line after it, wherever it was white.
-- A voice's words aren't listed again as aligned, nor its gutter as a channel, nor one step across
-  its gutter as steps. Those of its lines that it begins are still a margin.
+- A voice's gutter isn't listed again as a channel, nor one step across it as steps. Those of its
+  lines that it begins are still a margin.
+- An alignment ties a word above or below a voice to the voice's nearest word, and stops there. Only
+  that word counts when the alignment is broken between stanzas.
 - Steps take three lines, or two if the second begins past the end of the first. They carry on over
   one blank line. If they're all one size and some lines overlap, no line counts as dropped.
 - Names are numbered from the top of the poem within each kind, so an edit can change them. An

@@ -22,8 +22,13 @@ pub fn margins(poem: Poem) -> List<Relationship> {
 }
 
 // Words that begin in the same column. `on_even_stairs` has the words that begin evenly stepped
-// lines, whose place the stair explains, whatever stands above them.
-pub fn aligned_starts(poem: Poem, on_even_stairs: Set<Size>) -> List<Relationship> {
+// lines, whose place the stair explains, whatever stands above them. `voice_of` says which voice a
+// word is in. An alignment stops at a voice's nearest word, so that releasing the voice frees it.
+pub fn aligned_starts(
+  poem: Poem,
+  on_even_stairs: Set<Size>,
+  voice_of: Map<Size, Size>,
+) -> List<Relationship> {
   claim are_faithful(poem, result, written(poem))
 
   (phrases, stanzas) = (phrase_columns(poem), stanza_tops(poem))
@@ -42,7 +47,11 @@ pub fn aligned_starts(poem: Poem, on_even_stairs: Set<Size>) -> List<Relationshi
       if poem.starts_phrase(word) or is_hung_from or is_repeated { placed.push(word) }
     }
 
-    connected = runs(placed, (above, below) => are_connected(poem, above, below))
+    connected = runs(placed, (above, below) => {
+      are_in_one_voice = voice_of.get(above) is some(voice) and voice_of.get(below) == voice
+      are_connected(poem, above, below) and not are_in_one_voice
+    })
+
     for words in connected.flat_map(run => broken_at_margins(poem, stanzas, run)) {
       is_margin = words.all(word => poem.starts_line(word))
       if words.size >= 2 and not is_margin { found.push(Relationship.rigid(:align, poem, words)) }

@@ -28,11 +28,13 @@ pub fn Reading.of(poem: Poem, own: [List<Size>] = []) -> Reading {
 
   var as_written = poem.columns()
   voices_found = voices.find(poem)
+  voice_of = voices_by_word(voices_found)
   flights = steps.find(poem)
   on_even_stairs = Set.of(flights.flat_map(flight => steps.even_stairs(poem, flight).join([])))
   var relationships = alignments.margins(poem)
     + voices_found
-    + apart_from(poem, voices_found, alignments.aligned_starts(poem, on_even_stairs) + flights)
+    + alignments.aligned_starts(poem, on_even_stairs, voice_of)
+    + flights.filter(flight => not is_a_turn(poem, voices_found, voice_of, flight))
     + alignments.aligned_ends(poem)
     + alignments.centered_lines(poem)
     + own.map(words => Relationship.rigid(:own, poem, words))
@@ -42,26 +44,27 @@ pub fn Reading.of(poem: Poem, own: [List<Size>] = []) -> Reading {
   Reading { relationships, names: names_of(relationships), as_written }
 }
 
-// Leaves out what only describes part of a voice again, so that releasing the voice frees its
-// words.
-fn apart_from(
-  poem: Poem,
-  voices_found: [Relationship],
-  others: [Relationship],
-) -> List<Relationship> {
+// For each word that's in a voice, that voice's index.
+fn voices_by_word(voices_found: [Relationship]) -> Map<Size, Size> {
   var voice_of = Map<Size, Size>()
   for index, voice in voices_found {
     for word in voice.words { voice_of[word] = index }
   }
 
-  others.filter(other => {
-    last = other.words[other.words.size - 1]
-    voice = voice_of.get(last) else return true
-    if other.kind != :steps { return other.words.any(word => voice_of.get(word) != voice) }
+  voice_of
+}
 
-    // One step across a voice's gutter is just that voice taking its turn.
-    other.words.size > 2 or not voices.has_gutter_above(poem, voices_found[voice], last)
-  })
+// One step across a voice's gutter is just that voice taking its turn. It's left out, so that
+// releasing the voice frees its words.
+fn is_a_turn(
+  poem: Poem,
+  voices_found: [Relationship],
+  voice_of: Map<Size, Size>,
+  flight: Relationship,
+) -> Bool {
+  [_, last] = flight.words else return false
+  voice = voice_of.get(last) else return false
+  voices.has_gutter_above(poem, voices_found[voice], last)
 }
 
 fn names_of(relationships: [Relationship]) -> List<Text> {

@@ -109,3 +109,8 @@ test "an alignment is only broken between stanzas that both have it as a margin"
   expect found(:align, ["a a b", "    c", "", "d   e"]) == "b c e"
   expect found(:align, ["    a", "across", "", "b   c", "", "across", "    d"]) == "a c"
 }
+
+test "a word above or below a voice is aligned with just its nearest word" {
+  lines = ["a aa u", "b    x", "c    y", "d    z", "across", "e    v"]
+  expect found(:voices, lines) == "x y z" and found(:align, lines) == "u x, z v"
+}
