@@ -1,21 +1,24 @@
 # Notes
 
 ## Open questions
-- **Does a card's number count in `--height`?** The ticket doesn't say, but rule 11 has no card
-  taller than I asked. So the number and its empty line count, and `--number` can move the cuts, add
-  cards, or get a poem refused that would have gone on cards without it.
-- **What if the page is narrower than a number,** as 7 columns are for `10 of 10`? Rule 2 has
-  nothing wider than the card, and rule 14 has a number on each, so the poem is refused for its
-  width. The cuts never depend on the width, so a worse way of cutting isn't tried for its shorter
-  numbers.
+- **Should a channel pass a short line that reaches partway into it?** Below, a white column runs
+  through three gaps, but there's no channel, since line 2 stands in some of the columns that the
+  first two share. The ticket speaks of other gaps, and wants other poems read as before, so this is
+  left as it was, and added to README.md's misses.
+
+      I wait                    for the morning
+      the nurse comes
+      and then                     the night
+      ends                        in rain
 
 ## Rules that must always hold
 1. No word of mine is changed, dropped, reordered or moved to another line, and no two run together.
 2. A printed poem is never wider than the card, and nor is a card's number.
 3. What I pin stays exact.
 4. A line that began to the right of another still does, whatever I release.
-5. My poem is refused for its width only if it can't fit under rules 1 to 4, and then the width that
-   I'm given works, and no narrower one does.
+5. My poem is refused for its width only if it can't fit under rules 1 to 4, or the page is too
+   narrow for the chosen cards' numbers. No worse way of cutting is tried for its shorter numbers.
+   The width that I'm then given works, and no narrower one does.
 6. Unless I release it, no relationship is lost without my being told.
 7. A poem that already fits keeps its spacing.
 8. A relationship gives way only if there's no room for it beside what ranks higher, and nothing
@@ -91,11 +94,11 @@
 - Even steps stay even, and no larger than they were, if there's still room once the relationships
   are held, the gaps have two columns and the stairs before them have their sizes. Pinning them
   doesn't promise that.
-- Like stairs had one size of step, to either side. They're a set if they share a margin, even by way
-  of each other. A released stair is in no set.
-- Stairs take their sizes in turn: the pinned ones first, and then from the top. If that leaves a set
-  uneven, they start again, and each set takes one size before any other stair. That's only kept if
-  it mends a set.
+- Like stairs had one size of step, to either side. They're a set if they share a margin, even by
+  way of each other. A released stair is in no set.
+- Stairs take their sizes in turn: the pinned ones first, and then from the top. If that leaves a
+  set uneven, they start again, and each set takes one size before any other stair. That's only kept
+  if it mends a set.
 - The limit: a size is never changed to suit an unlike stair or another set, so those can come out
   uneven though there's room. I'm told when they do.
 - Each gap keeps two columns where there's room. The rest of the space is shared in proportion among

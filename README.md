@@ -51,16 +51,26 @@ This poem is 54 columns wide.
 | `channel` | Gaps that run into each other down the page | Each gap keeps two columns, and it stays straight where it was |
 
 ## What the reading misses
-Words often line up by chance, so the reading is wary, and it's known to miss these:
+Words often line up by chance, so the reading is wary. What `read` doesn't list isn't held, even by
+`--pin all`, and you aren't told if it's lost. It's known to miss these, which `--align` helps with:
+- A refrain in one column, more than four lines apart, with another phrase in that column between.
+  If it begins in column 27 of lines 1 and 10, `--align 1,10:27` keeps it in line.
+- A repeated word whose punctuation differs, as with "morning," over "morning". Align the two.
+- A centered line with a gap in it, which also parts the centered lines above it from those below.
+  Align them all on a column in which each has a letter. The gap may still shrink, unless a second
+  `--align` holds the words on its other side.
+- Steps within a second voice, since only the starts of lines are steps. Align each line with the
+  next, on a column in which both have a letter. That step then keeps its full size. It doesn't help
+  if the two share no such column.
+
+It helps less with these, since it pins words and not gaps. If the words after the gaps share a
+column, it keeps them in line, but a gap may still close to a single space.
 - One or two gaps that carry a voice's gutter on down the page.
 - A second channel that shares a gap with the first, as where a channel forks.
-- A refrain in one column, more than four lines apart, with another phrase in that column between.
-
-What `read` doesn't list isn't held, even by `--pin all`, and you aren't told if it's lost.
-
-`--align` helps with the refrain. If it begins in column 27 of lines 1 and 10, `--align 1,10:27`
-keeps it in line. It helps less with the other two, since it pins words and not gaps. If the words
-after the gaps share a column, it keeps them in line, but a gap may still close to a single space.
+- A channel that a line with no gap of its own reaches partway into. Two gaps only run into each
+  other if the lines between leave white all the columns that they share.
+- A pause that's in no voice or channel, which may close to one space. `--align` only holds it open
+  by way of another line, as when the words on both its sides are aligned with one phrase.
 
 ## Pinning and releasing
 Each relationship is held if there's room. If there isn't, and it isn't pinned, it gives way. The
@@ -104,10 +114,10 @@ error, after any list of what gave way.
   `read`, unless they were released or are already listed as having given way.
 
 Like stairs, which had one size of step and share margins, all stay even if some one size fits them,
-once the relationships are held and the gaps have two columns. Unlike stairs get a simpler rule. Each
-stair, or set of like stairs, takes its size in turn, and doesn't change it to suit a later one. So a
-later one can come out uneven though there's room, and you're told. Releasing the earlier stair, or
-trying another width, may mend it.
+once the relationships are held and the gaps have two columns. Unlike stairs get a simpler rule.
+Each stair, or set of like stairs, takes its size in turn, and doesn't change it to suit a later
+one. So a later one can come out uneven though there's room, and you're told. Releasing the earlier
+stair, or trying another width, may mend it.
 
 ## Cutting a poem into cards
 `--height 8` lays the poem out on cards of at most 8 lines. It's fitted to the width first, so each
@@ -267,7 +277,9 @@ tabs, wide and invisible characters, accents, two voices, winding channels and `
 - That the three blank characters get the same answer as plain spaces. Only that they divide words
   is proved.
 - Which texts, `--align`s and `--cut`s are refused.
-- Finding relationships, naming them and putting them in order, and all of `read`.
+- Finding relationships, naming them and putting them in order, and all of `read`. Random poems
+  check that nothing nearby hides a center or a channel, and that no alignment that's found ties two
+  words of a voice, or two stanzas that it's a margin of.
 - That a channel's straight stretches stay two columns wide, what's left of a relationship that gave
   way, and sharing out the space.
 - Keeping stairs even. Random like stairs are compared with every size of step that they could have.

@@ -1,4 +1,6 @@
 # Reviews
+Each review describes the program at the commit that it names. The bugs in the two below have been
+fixed. README.md and NOTES.md say what holds today.
 
 ## 2027-01-09, at 13d7e0b
 This second review looked mostly at the reading, which isn't proved. It found three bugs. In the

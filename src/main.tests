@@ -145,6 +145,34 @@ test "--pin all doesn't hold a refrain that the reading misses, and --align does
   })
 }
 
+test "--align holds the shapes that README.md says it does" with scenarios {
+  steps_in_a_voice = """
+    I am awake      the boats
+    counting tiles      go out
+    one lamp                on the tide
+
+    """
+  repeated_word = "all of us wait for morning,\n         and still morning\n"
+  centered_gap = "the lamp is low in my room\n     a cart.  I wait\n          listen\n"
+  pause = "the lamp is low    a trolley\nsomeone is singing in the hall\n"
+  (page, aligns) = each(
+    (steps_in_a_voice, "--align 1,2:27 --align 2,3:31"),
+    (repeated_word, "--align 1,2:26"),
+    (centered_gap, "--align 1-3:17 --align 1-3:21"),
+    (pause, "--align 1,2:19 --align 1,2:26"),
+  )
+
+  // The shape only just fits, and a word far to its right competes for the free space.
+  input = page.lines().map(line => "      {line}\n").join("") + "\n\n{" ".repeat(60)}x\n"
+  command = "fit --width {width_of(page)} --pin all"
+  with_tool(() => {
+    (unaided, aligned_by_hand) =
+      (run_command(command, input), run_command("{command} {aligns}", input))
+    expect unaided.exit_code == 0 and not unaided.stdout.starts_with(page)
+    expect aligned_by_hand.exit_code == 0 and aligned_by_hand.stdout.starts_with(page)
+  })
+}
+
 test "a stanza stays centered under a title that's half a column off" with scenarios {
   input = "{" ".repeat(38)}Night\n\n{" ".repeat(27)}the lamp is low in my room\n"
     + "{" ".repeat(32)}a trolley waits\n{" ".repeat(37)}listen\n"
