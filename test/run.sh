@@ -139,6 +139,43 @@ expect_exit 1 timeout 20 "$PROGRAM" fit --width 54 --pin voices --height 9 --cut
 expect_text err 'The shortest height that works is 39999.'
 [ ! -s out ]
 
+# These 2,500 stairs are one set, and only stay even with steps that are smaller than the first's.
+like_stairs() {
+  awk -v step="$1" 'BEGIN {
+    for (stanza = 0; stanza < 1250; stanza++) {
+      print "the night nurse"
+      print step "walks the ward"
+      print step step "and hums"
+      print ""
+      print step "the lamp is low"
+      print step step "the blind is drawn"
+      print step step step "and I am still awake"
+      print ""
+    }
+  }'
+}
+
+like_stairs '          ' > poem
+expect_exit 0 timeout 20 "$PROGRAM" fit --width 40 poem
+like_stairs '      ' | cmp - out
+[ ! -s err ]
+
+# Each stanza has a channel that another gap stands near, and the lines below them are one center.
+awk 'BEGIN {
+  for (stanza = 0; stanza < 2500; stanza++) {
+    print "I wait                          for the morning"
+    print "the nurse          comes      and goes"
+    print "and the long night ends     in rain"
+    print "there is nothing more to be said tonight"
+  }
+
+  for (pair = 0; pair < 5000; pair++) print "   drip\n    on"
+}' > poem
+
+expect_exit 0 timeout 5 "$PROGRAM" read poem
+expect_text out channel-2500
+[ "$(grep -c '^  center-' out)" = 1 ]
+
 # With no pins or blank lines, a cut can go anywhere, so this has the most ways to compare.
 awk 'BEGIN { for (line = 0; line < 10000; line++) print "drip" }' > poem
 
