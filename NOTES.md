@@ -40,7 +40,8 @@
     misses that README.md lists.
 17. No alignment that's found ties two words of one voice, or ties one stanza to another where their
     margin already does.
-18. Like stairs that share margins stay even whenever one size of step fits them all.
+18. Like stairs that share margins stay even whenever one size of step fits them all, apart from the
+    limit on unlike stairs that's given under Fitting.
 
 ## Other rules
 ### Reading the text
