@@ -4,7 +4,7 @@ import random
 import ./poem { Poem }
 import ./reading { Reading }
 import ./relationship { Kind }
-import ./rules { Spot, spots }
+import ./toolbox/measuring { Spot, spots }
 
 // The words of each relationship of one kind.
 fn listed(kind: Kind, text: Str) -> List<List<Size>> {

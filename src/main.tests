@@ -1,10 +1,12 @@
 // These tests run the real main on a simulated machine.
 import random
 import server/scenarios { CommandResult, run_command, start_command }
-import ./every_way { Job, lines_of_words, ties_of }
-import ./rules {
-  Spot, random_hanging_words, random_poem, random_request, random_stairs, random_unusual_poem,
-  random_align, random_voices, spots, width_of, with_blanks,
+import ./toolbox/every_way { Job, lines_of_words, ties_of }
+import ./rules { random_align, random_request }
+import ./toolbox/measuring { Spot, spots, width_of }
+import ./toolbox/random_poems {
+  random_hanging_words, random_narrow_poem, random_poem, random_stairs, random_stanzas,
+  random_unusual_poem, with_blanks,
 }
 
 fn with_tool(scene: fn()) {
@@ -1050,23 +1052,6 @@ test "the help has --number" with scenarios {
   })
 }
 
-// Up to eleven lines of words, which is as many as the model can quickly try every way of cutting.
-fn random_stanzas(edit rng: random.Rng) -> Text {
-  var source = ""
-  for _ in 0..3 {
-    source.add(match rng.below(4) {
-      0 => random_voices(edit rng)
-      1 => random_unusual_poem(edit rng)
-      else => random_poem(edit rng)
-    })
-  }
-
-  lines = source.lines().filter(line => not spots(line).is_empty())
-  lines.first_items(11)
-    .map(line => ["", "", "", "", "\n", "\n\n"][rng.below(6)] + "{line}\n")
-    .join("")
-}
-
 // Some --aligns, pins and releases, and the options that ask for them.
 fn random_choices(text: Str, edit rng: random.Rng) -> (Request, Text) {
   var own = List<List<Size>>(), options = ""
@@ -1141,11 +1126,6 @@ test "a poem is cut in the best of all the ways, at every height" (seed: u32) wi
 // The height of the tallest card that was printed.
 fn height_of(printed: Str) -> Int {
   printed.split_text("\u{c}").map(face => face.count("\n")).max() else 0
-}
-
-// This has short lines, so that its numbers may be wider than it is.
-fn random_narrow_poem(edit rng: random.Rng) -> Text {
-  List.filled_by(rng.below(12), _ => ["a\n", " b\n", "a b\n", "\na\n"][rng.below(4)]).join("")
 }
 
 test "numbered cards are the best that fit, as they're measured on the page" (seed: u32)

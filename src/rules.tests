@@ -1,5 +1,4 @@
-// Tries the rules in NOTES.md on random poems, at every width. What's printed is measured here by
-// a table of its own, so that a slip in the program's reading of columns can't hide one in a fit.
+// Tries the rules in NOTES.md on random poems, at every width.
 import random
 import ./arranging
 import ./blame { Blame }
@@ -11,143 +10,10 @@ import ./poem { Poem }
 import ./promises { Pins }
 import ./reading { Reading }
 import ./relationship { Relationship }
+import ./toolbox/measuring { Spot, in_plain_spaces, spots, width_of, words_by_line }
+import ./toolbox/random_poems { random_channel, random_poem, random_unusual_poem, random_voices }
 
 const poems_per_run = 3
-
-// Words often begin on a multiple of four, so that every kind of relationship is common.
-pub fn random_poem(edit rng: random.Rng) -> Text {
-  var text = ""
-  for _ in 0..rng.below(9) {
-    var line = ""
-    for _ in 0..rng.below(4) {
-      if not line.is_empty() { line.add(" ") }
-      if rng.below(3) > 0 { line.add(" ".repeat(rng.below(7))) }
-      if rng.below(2) > 0 { line = line.pad_end(line.size.round_up(4)) }
-      line.add(["a", "b", "ab", "abc", "long"][rng.below(5)])
-    }
-
-    text.add("{line}\n")
-  }
-
-  text
-}
-
-// Words that aren't ASCII, each with the columns that it takes.
-const unusual_words = Map.of_pairs([
-  (Text("雨"), 2),
-  ("夜の雨", 6),
-  ("e\u{301}", 1),
-  ("cafe\u{301}", 4),
-  ("\u{301}a", 1),
-  ("\u{1f469}\u{200d}\u{2695}\u{fe0f}", 2),  // a nurse, as one emoji
-  ("\u{301}", 0),
-])
-
-// These can't be seen, so they aren't words.
-const invisible: List<Text> = [
-  "\u{200b}",
-  "\u{200c}\u{200d}",
-  "\u{200e}",
-  "\u{2060}",
-  "\u{fe0f}",
-  "\u{200b}\u{feff}",
-]
-
-const spaces: List<Text> = [" ", " ", "  ", "   ", "\t", "\u{a0}", "\u{2003}", "\u{3000}"]
-
-// Rewrites some of a poem's spaces as blank characters that take the same columns.
-pub fn with_blanks(text: Str, edit rng: random.Rng) -> Text {
-  var rewritten = ""
-  for character in text.chars {
-    if character != ' ' {
-      rewritten.push_char(character)
-    } else if rewritten.ends_with(" ") and rng.below(2) == 0 {
-      _ = rewritten.pop()
-      rewritten.add("\u{3164}")
-    } else {
-      rewritten.add([" ", " ", "\u{2800}", "\u{ffa0}"][rng.below(4)])
-    }
-  }
-
-  rewritten
-}
-
-pub fn random_unusual_poem(edit rng: random.Rng) -> Text {
-  words = unusual_words.keys() + ["a", "long", invisible[rng.below(invisible.size)]]
-  var text = ""
-  for _ in 0..rng.below(7) {
-    for count in 0..rng.below(4) {
-      for _ in 0..rng.below(2) + min(count, 1) { text.add(spaces[rng.below(spaces.size)]) }
-      text.add(words[rng.below(words.size)])
-    }
-
-    text.add(["\n", "\r\n", "\t\n"][rng.below(3)])
-  }
-
-  text
-}
-
-// Each line has two words, and the gap between them drifts from side to side.
-fn random_channel(edit rng: random.Rng) -> Text {
-  var text = ""
-  for _ in 0..3 + rng.below(4) {
-    if rng.below(4) == 0 { text.add("{" ".repeat(rng.below(12))}a\n") }
-    (left, right) = ("a".repeat(1 + rng.below(7)), "b".repeat(1 + rng.below(7)))
-    text.add("{left}{" ".repeat(2 + rng.below(5))}{right}\n")
-  }
-
-  text
-}
-
-// Two voices that speak together or in turn. The first sometimes runs up to the second, or past it.
-pub fn random_voices(edit rng: random.Rng) -> Text {
-  column = 10
-  var text = ""
-  for _ in 0..4 + rng.below(5) {
-    left = "a".repeat([0, 0, 0, 1, 2, 3, 5, 8, 9, 10, 11][rng.below(11)])
-    has_right = left.size < column and rng.below(3) > 0
-    text.add(if has_right { left.pad_end(column) + "b".repeat(1 + rng.below(7)) } else { left })
-    text.add("\n")
-  }
-
-  text
-}
-
-// Flights of steps to either side, which are mostly even, and whose indents fall among each
-// other's.
-pub fn random_stairs(edit rng: random.Rng) -> Text {
-  var text = ""
-  for _ in 0..2 + rng.below(2) {
-    var lines = List<Text>(), indent = rng.below(4), step = 1 + rng.below(6)
-    for _ in 0..3 + rng.below(3) {
-      lines.push(" ".repeat(indent) + "a".repeat(1 + rng.below(12)))
-      if rng.below(5) == 0 { step = 1 + rng.below(6) }
-      indent += step
-    }
-
-    if rng.below(3) == 0 { lines.reverse() }
-    text.add(lines.join(["\n", "\n\n"][rng.below(2)]) + "\n\n\n")
-  }
-
-  text
-}
-
-// A word hangs under the middle of a phrase, so it may hold that half to the right. Below them is a
-// long line, which has to begin right of the phrase, and so pushes the other half to the left.
-pub fn random_hanging_words(edit rng: random.Rng) -> Text {
-  words = unusual_words.keys() + ["a", "long"]
-  var text = ""
-  for _ in 0..1 + rng.below(2) {
-    indent = " ".repeat(6 + rng.below(6))
-    head = List.filled_by(1 + rng.below(2), _ => words[rng.below(words.size)]).join(" ")
-    column = width_of(indent + head) + 1
-    text.add("{indent}{head} long{" ".repeat(1 + rng.below(3))}a\n")
-    text.add("{"a".repeat(column - 2 - rng.below(3)).pad_end(column)}b\n")
-    text.add("{indent} {"c".repeat(12 + rng.below(12))}\n\n\n")
-  }
-
-  text
-}
 
 pub fn random_request(text: Str, edit rng: random.Rng) -> Request {
   poem = Poem.read(text)
@@ -155,56 +21,6 @@ pub fn random_request(text: Str, edit rng: random.Rng) -> Request {
   var stances = List<Stance>()
   for _ in reading.names { stances.push(Stance.all[rng.below(3)]) }
   Request { poem, reading, stances }
-}
-
-pub data Spot { word: Text, line: Int, start: Int, end: Int, is_first: Bool }
-
-pub fn spots(text: Str) -> List<Spot> {
-  var found = List<Spot>()
-  for line, content in text.lines() {
-    var start = 0, word = "", is_first = true
-    for character in "{content} ".chars {
-      if character is not ' ' | '\t' | '\u{a0}' | '\u{2003}' | '\u{3000}' {
-        word.push_char(character)
-        continue
-      }
-
-      if invisible.has(word) { word.clear() }
-
-      if not word.is_empty() {
-        end = start + (unusual_words.get(word) else word.size)
-        found.push(Spot { word, line, start, end, is_first })
-        (start, word, is_first) = (end, "", false)
-      }
-
-      start = match character {
-        '\t' => (start + 1).round_up(8)
-        '\u{3000}' => start + 2
-        else => start + 1
-      }
-    }
-  }
-
-  found
-}
-
-fn words_by_line(text: Str) -> List<List<Text>> {
-  var lines = text.lines().map(_ => List<Text>())
-  for spot in spots(text) { lines[spot.line].push(spot.word) }
-  lines
-}
-
-pub fn width_of(text: Str) -> Int { spots(text).map(spot => spot.end).max() else 0 }
-
-// The same poem, written with plain spaces, none at the end of a line, and LF.
-fn in_plain_spaces(text: Str) -> Text {
-  var lines = text.lines().map(_ => Text("")), end = 0
-  for spot in spots(text) {
-    lines[spot.line].add(" ".repeat(spot.start - if spot.is_first { 0 } else { end }) + spot.word)
-    end = spot.end
-  }
-
-  lines.map(line => "{line}\n").join("")
 }
 
 // Whether a relationship can still be seen in `now`, going by README.md's words for it.
@@ -532,16 +348,4 @@ test "with no pins, a line needs its words, and a column for each margin to its 
   var request = random_request(text, edit rng)
   request.stances = request.stances.map(_ => Stance.held)
   if needs.max() is some(need) { expect fitting.fit(request, 0) == :too_wide(need) }
-}
-
-test "the random poems have every kind of relationship that can be found" {
-  var rng = random.new(1), kinds = Set<Text>()
-  for _ in 0..2_000 {
-    for found in Reading.of(Poem.read(random_poem(edit rng))).relationships {
-      _ = kinds.add(found.kind.name)
-    }
-  }
-
-  expect kinds.keys().sorted()
-    == ["align", "center", "channel", "ends", "margin", "steps", "voices"]
 }

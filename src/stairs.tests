@@ -2,7 +2,8 @@
 // of step.
 import random
 import ./fitting { Request, Stance }
-import ./rules { random_request, spots, width_of }
+import ./rules { random_request }
+import ./toolbox/measuring { spots, width_of }
 
 // Each line begins `offset` columns after its level, which is counted in steps.
 data Stair { levels: List<Int>, lengths: List<Int>, offset: Int, is_like: Bool }
@@ -15,7 +16,7 @@ fn random_stair(low: Int, stride: Int, offset: Int, edit rng: random.Rng) -> Sta
 }
 
 // Each like stair begins on a margin of another. There may be one that isn't like them, too.
-fn random_stairs(edit rng: random.Rng) -> List<Stair> {
+fn random_like_stairs(edit rng: random.Rng) -> List<Stair> {
   var stairs: List<Stair> = [random_stair(0, 1, 0, edit rng)]
   for _ in 0..1 + rng.below(3) {
     levels = stairs[rng.below(stairs.size)].levels
@@ -52,7 +53,7 @@ fn holds_everything(request: Request, page: Str) -> Bool {
 
 test "like stairs stay even on any page that one size of step fits" (seed: u32) {
   var rng = random.new(seed)
-  (stairs, step) = (random_stairs(edit rng), 3 + rng.below(8))
+  (stairs, step) = (random_like_stairs(edit rng), 3 + rng.below(8))
   text = drawn(stairs, step)
   trace(text)
   var request = random_request(text, edit rng)

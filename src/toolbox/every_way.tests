@@ -1,6 +1,6 @@
 // A slow model of cutting, which tries every way. It follows README.md's words, and shares no code
 // with the program's. Here, lines count from 1.
-import ./fitting { Request }
+import ../fitting { Request }
 
 // A relationship that counts, with its first line and its last.
 pub data Tie { name: Text, first: Int, last: Int, is_pinned: Bool }
