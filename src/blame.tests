@@ -1,12 +1,6 @@
-import ./choices
-import ./reading { Reading }
+import ./toolbox/requests { request_for }
 
-fn all_pinned(lines: [Str]) -> Request {
-  poem = Poem.read(lines.join("\n"))
-  reading = Reading.of(poem)
-  stances = choices.stances(reading, ["all"], [])
-  Request { poem, reading, stances }
-}
+fn all_pinned(lines: [Str]) -> Request { request_for(lines.join("\n"), pin: "all") }
 
 // The pins that are blamed, and those that are enough to release.
 fn blamed(request: Request, width: Int) -> (Text, Text) {
@@ -36,10 +30,8 @@ test "pins that are only too wide together are all blamed, and releasing one is 
 
 // The names of the pins that are too tall, in a poem of nine lines with only these pinned.
 fn too_tall(aligned: [List<Size>], own_cuts: [Size], height: Int) -> Text {
-  poem = Poem.read("a\n".repeat(9))
-  reading = Reading.of(poem, aligned)
-  request = Request { poem, reading, stances: choices.stances(reading, ["all"], []) }
-  tall_pins(request, Set.of(own_cuts), height).map(pin => reading.names[pin]).join(" ")
+  request = request_for("a\n".repeat(9), pin: "all", own: aligned)
+  tall_pins(request, Set.of(own_cuts), height).map(pin => request.reading.names[pin]).join(" ")
 }
 
 test "pins that are only too tall together are all blamed, and their neighbors aren't" {

@@ -1,21 +1,4 @@
-import ./arranging
-
-// Every relationship is held, except for those that are named.
-fn request_for(text: Str, pin: Str = "", release: Str = "") -> Request {
-  poem = Poem.read(text)
-  reading = Reading.of(poem)
-  stances = reading.names.map(name => {
-    if pin.contains(name) {
-      Stance.pinned
-    } else if release.contains(name) {
-      :released
-    } else {
-      :held
-    }
-  })
-
-  Request { poem, reading, stances }
-}
+import ./toolbox/requests { request_for }
 
 // The fitted poem, followed by the names of whatever gave way.
 fn fitted(text: Str, width: Int, pin: Str = "", release: Str = "") -> Text {
@@ -119,7 +102,7 @@ test "each gap of a channel stays wider than the space between two words" {
   text = " the ward  is dark\n  the lamp  is lit\n    the sky  is low\n"
   expect fitted(text, 17, pin: "channel-1", release: "steps-1")
     == "the ward  is dark\n the lamp  is lit\n  the sky  is low\n"
-  expect fitted(text, 17, pin: "channel-1 steps-1") == "needs 18"
+  expect fitted(text, 17, pin: "channel-1,steps-1") == "needs 18"
 
   diagonal = "a  b\naa  b\naaa  b\n"
   expect fitted(diagonal, 5, pin: "channel-1") == "needs 6"
@@ -146,7 +129,7 @@ test "an invisible character needs no room, on a blank line or after the last wo
 
 test "a word that takes no columns can stand on a channel's left bank" {
   text = "a \u{301}    x\nbb     y\nc    z\n"
-  expect fitted(text, 8) == text and fitted(text, 8, pin: "margin-1 channel-1") == text
+  expect fitted(text, 8) == text and fitted(text, 8, pin: "margin-1,channel-1") == text
 }
 
 test "a line may drop from one that takes no columns" {
@@ -200,7 +183,7 @@ test "a short line on an even stair doesn't fix the size of its step" {
 }
 
 test "phrases that are flush right stay so" {
-  expect fitted("a             xx\nbbb        y yyy\n               z\n", 10, release: "steps-1")
+  expect fitted("a             xx\nbbb        y yyy\n               z\n", 10)
     == "a       xx\nbbb  y yyy\n         z\n"
 }
 

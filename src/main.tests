@@ -2,12 +2,12 @@
 import random
 import server/scenarios { CommandResult, run_command, start_command }
 import ./toolbox/every_way { Job, lines_of_words, ties_of }
-import ./rules { random_align, random_request }
 import ./toolbox/measuring { Spot, spots, width_of }
 import ./toolbox/random_poems {
   random_hanging_words, random_narrow_poem, random_poem, random_stairs, random_stanzas,
   random_unusual_poem, with_blanks,
 }
+import ./toolbox/requests { options_for, random_choices, random_request }
 
 fn with_tool(scene: fn()) {
   scenarios.run(main, autostart: false, files: [("poem.txt", "rain\n\tfalls\n")], scene)
@@ -435,13 +435,6 @@ test "a word can't turn the message about it back to front" with scenarios {
     expect run.stdout.starts_with(" m\u{202e}y  ")
     expect run.stderr.ends_with("  line 1: \"m\u{fffd}y\" and \"window\" were pulled apart\n")
   })
-}
-
-// The --pin and --release options that ask for a request's stances.
-fn options_for(request: Request) -> Text {
-  pins = request.with_stance(:pinned).map(index => " --pin {request.reading.names[index]}")
-  releases = request.with_stance(:released).map(index => " -r {request.reading.names[index]}")
-  (pins + releases).join("")
 }
 
 // The row of a table of relationships that has this name, as its cells.
@@ -1050,33 +1043,6 @@ test "the help has --number" with scenarios {
   with_tool(() => {
     expect run_command("fit --help").stdout.contains("\n  --number  ")
   })
-}
-
-// Some --aligns, pins and releases, and the options that ask for them.
-fn random_choices(text: Str, edit rng: random.Rng) -> (Request, Text) {
-  var own = List<List<Size>>(), options = ""
-  for _ in 0..rng.below(3) {
-    (written, words) = random_align(spots(text), edit rng) else continue
-    own.push(words)
-    options.add(" --align {written}")
-  }
-
-  poem = Poem.read(text)
-  reading = Reading.of(poem, own)
-  var stances = List<fitting.Stance>()
-  pin_odds = rng.below(3)
-  for found in reading.relationships {
-    unpinned: fitting.Stance = if rng.below(5) == 0 or found.kind == :own {
-      :released
-    } else {
-      :held
-    }
-
-    stances.push(if rng.below(4) < pin_odds { :pinned } else { unpinned })
-  }
-
-  request = Request { poem, reading, stances }
-  (request, options + options_for(request))
 }
 
 // A refusal gives the shortest height, and releasing the pins that it names is enough.

@@ -2,8 +2,7 @@
 import random
 import ./arranging
 import ./blame { Blame }
-import ./choices
-import ./fitting { Request, Stance }
+import ./fitting { Request }
 import ./links { Link, locked }
 import ./own_alignment
 import ./poem { Poem }
@@ -12,16 +11,9 @@ import ./reading { Reading }
 import ./relationship { Relationship }
 import ./toolbox/measuring { Spot, in_plain_spaces, spots, width_of, words_by_line }
 import ./toolbox/random_poems { random_channel, random_poem, random_unusual_poem, random_voices }
+import ./toolbox/requests { random_align, random_request, request_for }
 
 const poems_per_run = 3
-
-pub fn random_request(text: Str, edit rng: random.Rng) -> Request {
-  poem = Poem.read(text)
-  reading = Reading.of(poem)
-  var stances = List<Stance>()
-  for _ in reading.names { stances.push(Stance.all[rng.below(3)]) }
-  Request { poem, reading, stances }
-}
 
 // Whether a relationship can still be seen in `now`, going by README.md's words for it.
 fn is_seen(relationship: Relationship, was: [Spot], now: [Spot]) -> Bool {
@@ -275,8 +267,7 @@ test "if nothing is said to give way, each dropped line still drops" (seed: u32)
   for _ in 0..poems_per_run {
     text = if rng.below(3) == 0 { random_poem(edit rng) } else { random_voices(edit rng) }
     trace(text)
-    var request = random_request(text, edit rng)
-    request.stances = request.stances.map(_ => Stance.held)
+    request = request_for(text)
     for width in 1..width_of(text) {
       if fitting.fit(request, width) is :fitted(columns, gave_way) and gave_way.is_empty() {
         check_drops(spots(text), spots(request.poem.write(columns)))
@@ -291,21 +282,6 @@ test "the rules hold with tabs, wide characters and accents" (seed: u32) {
     text = random_unusual_poem(edit rng)
     check_every_width(text, random_request(text, edit rng))
   }
-}
-
-// Picks a column, and some of the lines on which a word covers it. Returns that as an --align, with
-// the words that it means, or none if that leaves too few.
-pub fn random_align(page: [Spot], edit rng: random.Rng) -> (Text, List<Size>)? {
-  seen = try rng.choice(page)
-  column = seen.start + rng.below(max(seen.end - seen.start, 1))
-  var words = List<Size>()
-  for word, spot in page {
-    if spot.start <= column < spot.end and rng.below(4) > 0 { words.push(word) }
-  }
-
-  if words.size < 2 { return none }
-  lines = words.reversed().map(word => "{page[word].line + 1}")
-  ("{lines.join(",")}:{column + 1}", words)
 }
 
 test "the poet's own alignments stay exact, whatever else is pinned or released" (seed: u32) {
@@ -326,14 +302,14 @@ test "the poet's own alignments stay exact, whatever else is pinned or released"
   expect Set.of(reading.names).size == reading.relationships.size
 
   (pin, release) = each(("all", "steps"), ("steps", "all"), ("voices", "margin"))
-  stances = choices.stances(reading, [pin], [release])
+  request = request_for(text, pin, release, own)
   for words in own {
     expect reading.relationships.find_where(found => found.words == words) is some(index)
       and reading.relationships[index].kind == :own
-      and stances[index] == :pinned
+      and request.stances[index] == :pinned
   }
 
-  check_every_width(text, Request { poem, reading, stances })
+  check_every_width(text, request)
 }
 
 test "with no pins, a line needs its words, and a column for each margin to its left" (seed: u32) {
@@ -345,7 +321,5 @@ test "with no pins, a line needs its words, and a column for each margin to its 
     margins.size + words_by_line(text)[spot.line].join(" ").size
   })
 
-  var request = random_request(text, edit rng)
-  request.stances = request.stances.map(_ => Stance.held)
-  if needs.max() is some(need) { expect fitting.fit(request, 0) == :too_wide(need) }
+  if needs.max() is some(need) { expect fitting.fit(request_for(text), 0) == :too_wide(need) }
 }

@@ -2,8 +2,8 @@
 // of step.
 import random
 import ./fitting { Request, Stance }
-import ./rules { random_request }
 import ./toolbox/measuring { spots, width_of }
+import ./toolbox/requests { random_request }
 
 // Each line begins `offset` columns after its level, which is counted in steps.
 data Stair { levels: List<Int>, lengths: List<Int>, offset: Int, is_like: Bool }
