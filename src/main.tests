@@ -1,20 +1,24 @@
 // These tests run the real main on a simulated machine.
 import random
 import server/scenarios { CommandResult, run_command, start_command }
-import ./toolbox/every_way { Job, lines_of_words, ties_of }
 import ./toolbox/measuring { Spot, spots, width_of }
 import ./toolbox/random_poems {
-  random_hanging_words, random_narrow_poem, random_poem, random_stairs, random_stanzas,
-  random_unusual_poem, with_blanks,
+  random_hanging_words, random_poem, random_stairs, random_unusual_poem, with_blanks,
 }
-import ./toolbox/requests { options_for, random_choices, random_request }
+import ./toolbox/requests { options_for, random_request }
 
-fn with_tool(scene: fn()) {
+pub fn with_tool(scene: fn()) {
   scenarios.run(main, autostart: false, files: [("poem.txt", "rain\n\tfalls\n")], scene)
 }
 
-fn bad_request_result(message: Str) -> CommandResult {
+pub fn bad_request_result(message: Str) -> CommandResult {
   CommandResult { exit_code: 2, stderr: "poemfit: {message}\n" }
+}
+
+// The row of a table of relationships that has this name, as its cells.
+pub fn row_named(name: Str, listing: Str) -> List<Text>? {
+  row = try listing.lines().first_where(line => line.starts_with("  {name} "))
+  row.split_text("  ").filter(cell => not cell.is_empty()).map(cell => Text(cell.trim()))
 }
 
 test "a poem comes from a file or from standard input" with scenarios {
@@ -435,12 +439,6 @@ test "a word can't turn the message about it back to front" with scenarios {
     expect run.stdout.starts_with(" m\u{202e}y  ")
     expect run.stderr.ends_with("  line 1: \"m\u{fffd}y\" and \"window\" were pulled apart\n")
   })
-}
-
-// The row of a table of relationships that has this name, as its cells.
-fn row_named(name: Str, listing: Str) -> List<Text>? {
-  row = try listing.lines().first_where(line => line.starts_with("  {name} "))
-  row.split_text("  ").filter(cell => not cell.is_empty()).map(cell => Text(cell.trim()))
 }
 
 // Whether a line that stood midway between the one above and the one below no longer does.
@@ -1042,98 +1040,5 @@ test "the width that's promised for a release has room for the cards that it add
 test "the help has --number" with scenarios {
   with_tool(() => {
     expect run_command("fit --help").stdout.contains("\n  --number  ")
-  })
-}
-
-// A refusal gives the shortest height, and releasing the pins that it names is enough.
-fn check_too_tall(job: Job, run: CommandResult, height: Int, shortest: Int) {
-  expect run.exit_code == 1 and run.stdout == ""
-  expect run.stderr.ends_with("\nThe shortest height that works is {shortest}.\n")
-
-  named = job.ties.filter(tie => row_named(tie.name, run.stderr) is not none)
-  relieved = Job { ..job, ties: job.ties.filter(tie => not named.has(tie)) }
-  expect named.all(tie => tie.is_pinned) and relieved.ways().any(way => way.tallest() <= height)
-}
-
-test "a poem is cut in the best of all the ways, at every height" (seed: u32) with scenarios {
-  var rng = random.new(seed)
-  input = random_stanzas(edit rng) + "\n".repeat(rng.below(2))
-  (request, choices) = random_choices(input, edit rng)
-  narrowest = if fitting.fit(request, 0) is :too_wide(least) { least } else { 1 }
-  fit_command = "fit -w {narrowest + rng.below(10)}{choices}"
-  trace((input, fit_command))
-  with_tool(() => {
-    uncut = run_command(fit_command, input)
-    page = uncut.stdout.lines().map(line => Text(line))
-    lines = lines_of_words(page)
-    cuts = lines.filter(line => line != lines[0] and rng.below(10) == 0)
-    command = fit_command + cuts.reversed().map(line => " --cut {line}").join("")
-    job = Job { page, ties: ties_of(request), own_cuts: cuts }
-    ways = job.ways().sorted_by(way => job.rank(way))
-    shortest = ways.map(way => way.tallest()).min() else panic("there's no way to cut it")
-    for height in 1..=page.size + 1 {
-      run = run_command("{command} --height {height}", input)
-      if ways.first_where(way => way.tallest() <= height) is some(best) {
-        stderr = uncut.stderr + job.told(best)
-        expect run == CommandResult { stdout: job.printed(best), stderr }
-      } else {
-        check_too_tall(job, run, height, shortest)
-      }
-    }
-
-    if not cuts.is_empty() {
-      by_hand = ways.first_where(way => way.cards.size == cuts.size + 1) else panic("there's none")
-      expect run_command(command, input)
-        == CommandResult { stdout: job.printed(by_hand), stderr: uncut.stderr + job.told(by_hand) }
-    }
-  })
-}
-
-// The height of the tallest card that was printed.
-fn height_of(printed: Str) -> Int {
-  printed.split_text("\u{c}").map(face => face.count("\n")).max() else 0
-}
-
-test "numbered cards are the best that fit, as they're measured on the page" (seed: u32)
-    with scenarios {
-  var rng = random.new(seed)
-  input = if rng.below(2) == 0 { random_stanzas(edit rng) } else { random_narrow_poem(edit rng) }
-  (request, choices) = random_choices(input, edit rng)
-  narrowest = if fitting.fit(request, 0) is :too_wide(least) { least } else { 1 }
-  width = narrowest + rng.below(7)
-  trace((input, width, choices))
-  with_tool(() => {
-    uncut = run_command("fit -w {width}{choices}", input)
-    page = uncut.stdout.lines().map(line => Text(line))
-    lines = lines_of_words(page)
-    cuts = lines.filter(line => line != lines[0] and rng.below(15) == 0)
-    command = "fit -w {width}{choices} --number" + cuts.map(line => " --cut {line}").join("")
-    job = Job { page, ties: ties_of(request), own_cuts: cuts }
-    ways = job.ways().sorted_by(way => job.rank(way))
-    printouts = ways.map(way => job.numbered(way, width))
-    heights = printouts.map(printed => height_of(printed))
-    shortest = heights.min() else panic("there's no way to cut it")
-    for height in 1..=page.size + 3 {
-      run = run_command("{command} --height {height}", input)
-      best = heights.find_where(tall => tall <= max(height, shortest)) else panic("none fits")
-      needed = width_of(printouts[best].replace("\u{c}", ""))
-      if shortest <= height and needed <= width {
-        stderr = uncut.stderr + job.told(ways[best])
-        expect run == CommandResult { stdout: printouts[best], stderr }
-        continue
-      }
-
-      expect run.exit_code == 1 and run.stdout == ""
-      expect run.stderr.lines().filter(line => line.contains(" that works is ")).join("")
-        == (if needed > width { "The narrowest width that works is {needed}." } else { "" })
-          + (if shortest > height { "The shortest height that works is {shortest}." } else { "" })
-
-      // Unless the card is too short for any number, releasing the pins that are named is enough.
-      if 3 <= height < shortest {
-        unnamed = job.ties.filter(tie => row_named(tie.name, run.stderr) is none)
-        relieved = Job { ..job, ties: unnamed }
-        expect relieved.ways().any(way => height_of(job.numbered(way, width)) <= height)
-      }
-    }
   })
 }
