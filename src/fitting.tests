@@ -1,4 +1,5 @@
 import ./toolbox/requests { request_for }
+import ./toolbox/sample_poems { aligned }
 
 // The fitted poem, followed by the names of whatever gave way.
 fn fitted(text: Str, width: Int, pin: Str = "", release: Str = "") -> Text {
@@ -45,8 +46,6 @@ test "one full line doesn't flatten the others" {
 }
 
 test "a poem that can't fit is refused" { expect fitted("a   b\n", 2) == "needs 3" }
-
-const aligned = "morning       a\ni             waited\n"
 
 test "an alignment is held while there's room for it" {
   expect fitted(aligned, 15) == "morning  a\ni        waited\n"
