@@ -181,5 +181,9 @@ test "a poem that's too wide and too tall gets both refusals" with scenarios {
     expect run_command("fit -w 10 --pin all --height 2", input: aligned) == too_wide
     expect run_command("fit -w 10 --pin all --height 1", input: aligned)
       == CommandResult { exit_code: 1, stderr: too_wide.stderr + too_tall.stderr }
+    expect run_command("fit --width 12 --height 1 --pin all", input: aligned) == CommandResult {
+      exit_code: 1,
+      stderr: too_wide.stderr.replace("10 columns", "12 columns") + too_tall.stderr,
+    }
   })
 }

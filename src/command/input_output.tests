@@ -26,3 +26,10 @@ test "a reader that goes away ends the tool with 141" with scenarios {
     expect process.wait_for_exit(1m) == 141
   })
 }
+
+test "words stay aligned across tabs, wide characters and CR LF" with scenarios {
+  with_tool(() => {
+    expect run_command("fit --width 8 --pin align", input: "雨\train\r\n\tfalls\r\n")
+      == CommandResult { stdout: "雨 rain\n   falls\n" }
+  })
+}

@@ -127,6 +127,35 @@ test "a number counts in its card's height, unless the poem goes on one card" wi
   })
 }
 
+test "a stanza is cut to make room for the numbers" with scenarios {
+  input = "night comes\nthe lamp is low\nI wait\nsomeone sings\nmorning\n"
+  stdout = """
+    night comes
+    the lamp is low
+
+              1 of 3
+    \u{c}I wait
+    someone sings
+
+              2 of 3
+    \u{c}morning
+
+              3 of 3
+
+    """
+  stderr = """
+    poemfit: the poem is on 3 cards:
+      card 1: lines 1-2
+      card 2: lines 3-4; begins inside a stanza
+      card 3: line 5; begins inside a stanza
+
+    """
+  with_tool(() => {
+    expect run_command("fit --width 16 --height 4 --number", input)
+      == CommandResult { stdout, stderr }
+  })
+}
+
 test "cards with no room for a number are refused, and a lone card may be shortest" with scenarios {
   (input, options, height, shortest) = each(
     ("a\nb\nc\nd\n", "", "2 lines", 3),
@@ -179,6 +208,20 @@ test "a page that's too narrow for the last number is refused" with scenarios {
     expect run_command("{command} {narrowest - 1}", input) == CommandResult { exit_code: 1, stderr }
     expect run_command("{command} {narrowest}", input).stdout.ends_with("\n\n{count} of {count}\n")
     expect run_command("{command} 1", input: "a\nb\n") == CommandResult { stdout: "a\nb\n" }
+  })
+}
+
+test "the poet's own cut can make the numbers too wide for a page that the words fit"
+    with scenarios {
+  stderr = """
+    poemfit: the poem doesn't fit in 5 columns.
+    The last card's number takes 6 columns.
+    The narrowest width that works is 6.
+
+    """
+  with_tool(() => {
+    expect run_command("fit --width 5 --cut 2 --number", input: "rain\nfalls\n")
+      == CommandResult { exit_code: 1, stderr }
   })
 }
 

@@ -11,6 +11,30 @@ test "read lists the relationships" with scenarios {
   })
 }
 
+test "read lists ends, centers and steps, in that order" with scenarios {
+  input = "the lamp is low\n      a trolley\n         passes\n\n\n"
+    + "     and I count\n every tile above me\n    until morning\n"
+  stdout = """
+       ....+....1....+....2
+    1  the lamp is low
+    2        a trolley
+    3           passes
+    4
+    5
+    6       and I count
+    7   every tile above me
+    8      until morning
+
+      ends-1    lines 1-3  "low", "trolley" and "passes" end in column 15
+      center-1  lines 6-8  these lines are centered on each other
+      steps-1   lines 1-3  "the", "a" and "passes" step to the right
+
+    """
+  with_tool(() => {
+    expect run_command("read", input) == CommandResult { stdout }
+  })
+}
+
 test "--pin all doesn't hold a refrain that the reading misses, and --align does" with scenarios {
   (between, gap) = ("\n".repeat(5), " ".repeat(10))
   input = "the ward is dark{gap}hush\n\n\nlamp{gap}            and so\n{between}"

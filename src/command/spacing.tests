@@ -73,13 +73,25 @@ test "a stair keeps its size of step, though a smaller one would leave an unlike
                              and I am still awake
 
     """
+  stdout = """
+    the day is long
+          and so is night
+                here
+
+
+          I hear a trolley
+             go down the hall
+                and stop
+                  and I am still awake
+
+    """
   stderr = """
     poemfit: to fit in 34 columns, some spacing changed:
       lines 6-9: the even steps of steps-2 came out uneven
 
     """
   with_tool(() => {
-    expect run_command("fit --width 34 --release align", input).stderr == stderr
+    expect run_command("fit --width 34 --release align", input) == CommandResult { stdout, stderr }
     expect run_command("fit --width 30 --release align", input).stderr == ""
   })
 }

@@ -69,7 +69,7 @@ test "the poet can pin and release relationships" with scenarios {
     expect run_command("fit -w 10 --pin align-1", input: aligned).exit_code == 1
     expect run_command("fit -w 10 --pin all --release align-1", input: aligned)
       == CommandResult { stdout: "morning  a\ni   waited\n" }
-    expect run_command("fit -w 10 --pin align-2", input: aligned) == bad_request_result(
+    expect run_command("fit -w {each(10, 14)} --pin align-2", input: aligned) == bad_request_result(
       "the poem has no relationship named \"align-2\". `poemfit read` lists them"
     )
     expect run_command("fit -w 10 -p all -r all", input: aligned)
@@ -107,5 +107,25 @@ test "the width has to be given, and be positive" with scenarios {
     expect run_command("fit poem.txt").exit_code == 2
     expect run_command("fit poem.txt -w 0")
       == bad_request_result("--width: has to be at least 1 (see --help)")
+  })
+}
+
+test "a mesostic keeps its spine while a gap in it closes" with scenarios {
+  input = """
+                  the nuRse comes in
+       with a        papEr cup
+                        Softly
+               and I waiT
+
+    """
+  stdout = """
+        the nuRse comes in
+    with a papEr cup
+              Softly
+     and I waiT
+
+    """
+  with_tool(() => {
+    expect run_command("fit --width 22 --align 1-4:21", input) == CommandResult { stdout }
   })
 }
