@@ -3,6 +3,7 @@ import ./board { Board }
 import ./cards { has_words }
 import ./cutting { Wishes }
 import ./fitting { Request }
+import ./pages { Page }
 import ./poem { Poem }
 import ./promises { Frame, Layout, Pins }
 import ./spans { Span }
@@ -24,19 +25,22 @@ pub data Blame {
   // Releasing these of them fits the poem in `relieved_width`, and none of them could be kept.
   to_release: List<Size>,
 
-  // The width that was asked for, unless the long lines or the cards' numbers need more.
+  // The width that was asked for, unless the long lines or the cards' numbers need more, either as
+  // the cards are now or as they'd be once those pins are released.
   relieved_width: Int,
 }
 
-pub fn Blame.of(request: Request, width: Int, number_width: Int = 0) -> Blame {
+pub fn Blame.of(request: Request, wishes: Wishes, page: Page) -> Blame {
+  proved require every line in wishes.own_cuts { has_words(request.poem, line) }
+
   poem = request.poem
   no_pins = Pins { links: [], mark_count: request.reading.mark_count() }
   unpinned = promises.narrowest(poem, no_pins)
-  relieved_width = max(max(width, unpinned.width), number_width)
-  board = Board(Frame.of(poem, no_pins), relieved_width)
+  board = Board(Frame.of(poem, no_pins), max(page.width_with_numbers(), unpinned.width))
   to_release = refused(request, board, request.with_stance(:pinned))
+  relieved_width = width_once_released(request, wishes, to_release, board.width)
   Blame {
-    long_lines: long_lines(poem, unpinned, width),
+    long_lines: long_lines(poem, unpinned, page.width),
     lines_by_indent: lines_by_indent(poem),
     pins: with_rivals(request, board, to_release),
     to_release,
@@ -44,15 +48,16 @@ pub fn Blame.of(request: Request, width: Int, number_width: Int = 0) -> Blame {
   }
 }
 
-// Releasing the pins can move the cuts, and more cards may have wider numbers.
-pub fn Blame.width_once_released(self, request: Request, wishes: Wishes) -> Int {
+// The words fit in `width` once these pins are released. But that can move the cuts, and more cards
+// may have wider numbers.
+fn width_once_released(request: Request, wishes: Wishes, pins: [Size], width: Int) -> Int {
   proved require every line in wishes.own_cuts { has_words(request.poem, line) }
 
-  if not wishes.is_numbered { return @relieved_width }
+  if pins.is_empty() or not wishes.is_numbered { return width }
 
   var relieved = copy request
-  for pin in @to_release { relieved.stances[pin] = :released }
-  max(@relieved_width, cutting.cut(relieved, wishes).number_width(relieved, wishes))
+  for pin in pins { relieved.stances[pin] = :released }
+  Page.for_cut(relieved, wishes, cutting.cut(relieved, wishes), width).width_with_numbers()
 }
 
 fn long_lines(poem: Poem, unpinned: Layout, width: Int) -> List<LongLine> {

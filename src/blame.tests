@@ -1,16 +1,16 @@
-import ./toolbox/requests { request_for }
+import ./toolbox/requests { blame_for, request_for }
 
 fn all_pinned(lines: [Str]) -> Request { request_for(lines.join("\n"), pin: "all") }
 
 // The pins that are blamed, and those that are enough to release.
 fn blamed(request: Request, width: Int) -> (Text, Text) {
-  blame = Blame.of(request, width)
+  blame = blame_for(request, width)
   names = request.reading.names
   (blame.pins.map(pin => names[pin]).join(" "), blame.to_release.map(pin => names[pin]).join(" "))
 }
 
 test "a line is too long for its words, or for the lines that it has to stay right of" {
-  blame = Blame.of(all_pinned(["      ab   cd", "abcdefg", "", "  a", "  abcde"]), 6)
+  blame = blame_for(all_pinned(["      ab   cd", "abcdefg", "", "  a", "  abcde"]), 6)
   expect blame.long_lines
     == [LongLine { line: 0, width: 5, indent: 2 }, LongLine { line: 1, width: 7, indent: 0 }]
   expect blame.lines_by_indent == [1, 3, 0]

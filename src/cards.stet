@@ -1,13 +1,11 @@
 // A card is a stretch of a poem's lines. A cut is known by the line that begins the card after it.
+import ./numbering { foot, foot_text }
 import ./poem { Poem, page_text }
 
 // The lines from `first` to `last`, including both. Those two have words.
 pub data Card { first: Size, last: Size }
 
 pub fn Card.height(self) -> Int { @last - @first + 1 }
-
-// The lines that a number adds to a card: an empty one, and its own.
-pub const foot_height = 2
 
 // Puts the poem's words on cards, beginning a new one at each line of words that `is_cut` marks.
 pub fn divided(poem: Poem, is_cut: [Bool]) -> List<Card> {
@@ -54,30 +52,6 @@ pub fn write(poem: Poem, columns: [Int], cards: [Card], is_numbered: Bool, width
   text
 }
 
-fn foot(place: Int, total: Int, width: Int) -> Text {
-  claim result.bytes == foot_text(place, total, width)
-
-  // It's two lines, and the second fills the page if the number has room.
-  claim result.bytes.count(byte => byte == '\n') == 2
-  claim if number_text(place, total).size <= width { result.size == width + 2 }
-
-  label = number(place, total)
-  "\n" + " ".repeat(width - label.size) + label + "\n"
-}
-
-fn number(place: Int, total: Int) -> Text { "{place} of {total}" }
-
-// The columns that it takes to number this many cards.
-pub fn number_width(total: Size) -> Int {
-  claim every width: Size { numbers_fit(total, width) == (result <= width) }
-
-  if total > 1 { number(total, total).size } else { 0 }
-}
-
-pub spec fn numbers_fit(total: Int, width: Int) -> Bool {
-  total <= 1 or every place in 1..=total { number_text(place, total).size <= width }
-}
-
 // The first `count` of the cards.
 pub spec fn cards_text(
   poem: Poem,
@@ -100,14 +74,6 @@ pub spec fn cards_text(
   if count == 1 { return face }
   cards_text(poem, columns, cards, is_numbered, width, count - 1) + "\u{c}".bytes + face
 }
-
-// An empty line, and then the card's number, with the spaces that bring its end to `width`.
-spec fn foot_text(place: Int, total: Int, width: Int) -> [u8] {
-  label = number_text(place, total)
-  "\n".bytes + " ".repeat(width - label.size).bytes + label + "\n".bytes
-}
-
-spec fn number_text(place: Int, total: Int) -> [u8] { "{place} of {total}".bytes }
 
 // Each line of words is on just one card, in order, and no card begins or ends with a blank line.
 pub spec fn share_out(poem: Poem, cards: [Card]) -> Bool {

@@ -1,10 +1,11 @@
 // Cuts a poem into cards, or refuses it for its height.
 import ./cards {
-  Card, are_no_taller, begins_a_card, cards_text, divided, fit_height, foot_height, has_words,
-  is_at_top, number_width, numbers_fit, share_out,
+  Card, are_no_taller, begins_a_card, cards_text, divided, fit_height, has_words, is_at_top,
+  share_out,
 }
 import ./fitting { Request }
 import ./grouping
+import ./numbering { foot_height }
 import ./poem { Poem, page_text }
 import ./spans { Span, splits_a_pin, ties }
 
@@ -98,33 +99,6 @@ pub fn cut(request: Request, wishes: Wishes) -> Outcome {
 
   crossings = spans.crossings(spans.counted(request), poem.line_count)
   :cut(grouping.best_cards(blocks, room, is_own, crossings))
-}
-
-// The columns that the cards' numbers take. If the poem was too tall, they're measured on the cards
-// of the shortest height that works.
-pub fn Outcome.number_width(self, request: Request, wishes: Wishes) -> Int {
-  proved require every line in wishes.own_cuts { has_words(request.poem, line) }
-
-  claim @takes(wishes.is_numbered, result)
-
-  if not wishes.is_numbered { return 0 }
-
-  match self {
-    :whole => 0
-    :cut(chosen) => number_width(chosen.size)
-    :too_tall(_, shortest) => {
-      :cut(chosen) = cut(request, Wishes { ..wishes, height: shortest })
-        else panic("the shortest height doesn't work")
-      number_width(chosen.size)
-    }
-  }
-}
-
-// Whether its numbers need just this many columns. That's left open if it's too tall for them.
-pub spec fn Outcome.takes(self, is_numbered: Bool, columns: Int) -> Bool {
-  if not is_numbered or self is :whole { return columns == 0 }
-  :cut(cards) = self else return true
-  every width: Size { numbers_fit(cards.size, width) == (columns <= width) }
 }
 
 // The stretches that the pins hold together. They're the cards that making every allowed cut gives.

@@ -149,34 +149,6 @@ pub fn fit(request: Request, width: Int) -> Outcome {
   :fitted(columns, request.with_stance(:held).filter(index => is_broken(request, index, columns)))
 }
 
-// The same as `fit`, on a page that has to have room for numbers of `number_width` columns too.
-pub fn fit_with_numbers(request: Request, width: Int, number_width: Int) -> Outcome {
-  proved require request.reading.is_of(request.poem)
-
-  spec pinned = request.pins()
-  claim if result is :fitted(_, _) { number_width <= width }
-
-  // It's refused only if no page that narrow has room for both, and the one that it's given does.
-  claim if result is :too_wide(least) {
-    width < least and every columns: List<Int> {
-      every other: Int {
-        if keeps_promises(request.poem, pinned, columns, other) and number_width <= other {
-          least <= other
-        }
-      }
-    }
-  }
-
-  claim if result is :too_wide(least) {
-    number_width <= least
-      and any columns: List<Int> { keeps_promises(request.poem, pinned, columns, least) }
-  }
-
-  fitted = fit(request, width)
-  if fitted is :too_wide(narrowest) { return :too_wide(max(narrowest, number_width)) }
-  if width < number_width { :too_wide(number_width) } else { fitted }
-}
-
 fn is_broken(request: Request, index: Size, columns: [Int]) -> Bool {
   links = request.reading.relationships[index].links
   links.any(link => columns[link.from] + link.distance > columns[link.to])

@@ -5,8 +5,10 @@ import ./cards { has_words }
 import ./choices
 import ./cutting { Wishes }
 import ./fitting { Request }
+import ./numbering { numbers_fit }
 import ./own_alignment
 import ./own_cuts
+import ./pages { Page }
 import ./poem { Poem }
 import ./reading { Reading }
 import ./report
@@ -160,15 +162,15 @@ fn fit(take poem: Poem, options: FitOptions) {
   claim before print(_) { cutting.cut.calls.size == 1 }
 
   // A page is asked for just the room that its cards' numbers take, so none runs off its edge.
-  claim before fitting.fit_with_numbers(_, _, needed) {
+  claim before Page.fit(page, _) {
     any cutting.cut(_, wishes) returned cut {
-      are_wished_for(wishes, options) and cut.takes(options.number, needed)
+      are_wished_for(wishes, options) and page.measures_numbers_of(cut, options.number)
     }
   }
 
   claim before print(_) {
     after cutting.cut(_, _) returned :cut(chosen) {
-      not options.number or cards.numbers_fit(chosen.size, options.width)
+      not options.number or numbers_fit(chosen.size, options.width)
     }
   }
 
@@ -237,12 +239,10 @@ fn fit(take poem: Poem, options: FitOptions) {
   request = request_for(poem, options)
   wishes = wishes_for(request.poem, options)
   cut = cutting.cut(request, wishes)
-  number_width = cut.number_width(request, wishes)
-  fitted = fitting.fit_with_numbers(request, options.width, number_width)
+  page = Page.for_cut(request, wishes, cut, options.width)
+  fitted = page.fit(request)
   if cut is :too_tall(height, shortest) {
-    if fitted is :too_wide(narrowest) {
-      tell(report.too_wide(request, wishes, options.width, number_width, narrowest))
-    }
+    if fitted is :too_wide(narrowest) { tell(report.too_wide(request, wishes, page, narrowest)) }
 
     message = report.too_tall(request, wishes, height, shortest)
     fail Stop { exit_code: no_fit, message }
@@ -250,13 +250,13 @@ fn fit(take poem: Poem, options: FitOptions) {
 
   match fitted {
     :fitted(columns, gave_way) => {
-      page = if cut is :cut(chosen) {
+      text = if cut is :cut(chosen) {
         cards.write(request.poem, columns, chosen, options.number, options.width)
       } else {
         request.poem.write(columns)
       }
 
-      print(page)
+      print(text)
       if not gave_way.is_empty() {
         warn(report.gave_way(request, options.width, gave_way), "what gave way")
       }
@@ -272,7 +272,7 @@ fn fit(take poem: Poem, options: FitOptions) {
     }
     :too_wide(narrowest) => fail Stop {
       exit_code: no_fit,
-      message: report.too_wide(request, wishes, options.width, number_width, narrowest),
+      message: report.too_wide(request, wishes, page, narrowest),
     }
   }
 }

@@ -8,6 +8,7 @@ import ./fitting { Request }
 import ./lists { runs }
 import ./own_alignment { BadAlignment }
 import ./own_cuts { BadCut }
+import ./pages { Page }
 import ./poem { Poem, Unreadable }
 import ./reading { Reading }
 import ./relationship { Relationship }
@@ -120,19 +121,13 @@ fn line_range(card: Card) -> Text {
   if first == last { "line {first}" } else { "lines {first}-{last}" }
 }
 
-pub fn too_wide(
-  request: Request,
-  wishes: Wishes,
-  width: Int,
-  number_width: Int,
-  narrowest: Int,
-) -> Text {
+pub fn too_wide(request: Request, wishes: Wishes, page: Page, narrowest: Int) -> Text {
   proved require every line in wishes.own_cuts { has_words(request.poem, line) }
 
-  blame = Blame.of(request, width, number_width)
-  var text = "the poem doesn't fit in {width.with_noun("column")}.\n"
-  if number_width > width {
-    text.add("The last card's number takes {number_width} columns.\n")
+  blame = Blame.of(request, wishes, page)
+  var text = "the poem doesn't fit in {page.width.with_noun("column")}.\n"
+  if page.number_width > page.width {
+    text.add("The last card's number takes {page.number_width} columns.\n")
   }
 
   if not blame.long_lines.is_empty() {
@@ -142,10 +137,9 @@ pub fn too_wide(
 
   if not blame.pins.is_empty() {
     to_release = blame.to_release.map(pin => request.reading.names[pin]).join(",")
-    relieved_width = blame.width_once_released(request, wishes)
     text.add("These pins make it too wide:\n")
     text.add(listing(request.poem, request.reading, blame.pins))
-    text.add("With {to_release} released, it fits in {relieved_width} columns.\n")
+    text.add("With {to_release} released, it fits in {blame.relieved_width} columns.\n")
   }
 
   text + "The narrowest width that works is {narrowest}."

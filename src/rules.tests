@@ -1,7 +1,6 @@
 // Tries the rules in NOTES.md on random poems, at every width.
 import random
 import ./arranging
-import ./blame { Blame }
 import ./fitting { Request }
 import ./links { Link, locked }
 import ./own_alignment
@@ -11,7 +10,7 @@ import ./reading { Reading }
 import ./relationship { Relationship }
 import ./toolbox/measuring { Spot, in_plain_spaces, spots, width_of, words_by_line }
 import ./toolbox/random_poems { random_channel, random_poem, random_unusual_poem, random_voices }
-import ./toolbox/requests { random_align, random_request, request_for }
+import ./toolbox/requests { blame_for, random_align, random_request, request_for }
 
 const poems_per_run = 3
 
@@ -164,7 +163,7 @@ fn works(request: Request, width: Int) -> Bool { fitting.fit(request, width) is 
 fn check_refused(request: Request, width: Int, narrowest: Int) {
   expect works(request, narrowest) and not works(request, narrowest - 1)
 
-  blame = Blame.of(request, width)
+  blame = blame_for(request, width)
   expect not blame.long_lines.is_empty() or not blame.pins.is_empty()
   var relieved = copy request
   for pin in blame.to_release {

@@ -1,7 +1,10 @@
 // Makes the requests that the tests fit and cut, and the options that ask the command for them.
 import random
+import ../blame { Blame }
 import ../choices
+import ../cutting { Wishes }
 import ../fitting { Request, Stance }
+import ../pages { Page }
 import ../poem { Poem }
 import ../reading { Reading }
 import ./measuring { Spot, spots }
@@ -68,4 +71,10 @@ pub fn options_for(request: Request) -> Text {
   pins = request.with_stance(:pinned).map(index => " --pin {request.reading.names[index]}")
   releases = request.with_stance(:released).map(index => " -r {request.reading.names[index]}")
   (pins + releases).join("")
+}
+
+// What makes a poem too wide, if it isn't cut into cards.
+pub fn blame_for(request: Request, width: Int) -> Blame {
+  wishes = Wishes { height: none, own_cuts: Set(), is_numbered: false }
+  Blame.of(request, wishes, Page { width, number_width: 0 })
 }
