@@ -1,7 +1,7 @@
 // The command line, the input and the output. No other module uses a port.
 import cli
 import io
-import ./cards { has_words }
+import ./cards { are_in_order, has_words }
 import ./choices
 import ./cutting { Wishes }
 import ./fitting { Request }
@@ -9,6 +9,7 @@ import ./numbering { numbers_fit }
 import ./own_alignment
 import ./own_cuts
 import ./pages { Page }
+import ./planning { Plan }
 import ./poem { Poem }
 import ./reading { Reading }
 import ./report
@@ -48,24 +49,22 @@ const no_fit: u8 = 1
 const bad_request: u8 = 2
 const output_lost: u8 = 3
 
-// Ends the run with a message for the poet.
-type Stop { exit_code: u8, message: Text }
+// Ends the run with some messages for the poet.
+type Stop { exit_code: u8, messages: List<Text> }
+
+fn Stop.new(exit_code: u8, take message: Text) -> Stop { Stop { exit_code, messages: [message] } }
 
 fn load(file: cli.File?) -> Poem {
-  bytes = io.reader_or_stdin(file?.path()).read_all() catch e {
-    fail Stop { exit_code: bad_request, message: "{e}" }
-  }
+  bytes = io.reader_or_stdin(file?.path()).read_all() catch e { fail Stop(bad_request, "{e}") }
 
-  Poem.read(bytes) catch e {
-    fail Stop { exit_code: bad_request, message: report.unreadable(e) }
-  }
+  Poem.read(bytes) catch e { fail Stop(bad_request, report.unreadable(e)) }
 }
 
 fn print(text: Str) {
   claim if succeeds { io.printed() == text.bytes }
 
   io.with_stdout(add => add(text)) catch e {
-    fail Stop { exit_code: output_lost, message: "the output is incomplete: {e.text()}" }
+    fail Stop(output_lost, "the output is incomplete: {e.text()}")
   }
 }
 
@@ -76,7 +75,14 @@ fn tell(message: Str) { io.print_error("poemfit: {message}") }
 // safe to print, as those in a report's table are.
 fn warn(message: Str, subject: Str) {
   if Stderr.write("poemfit: {message}\n") is not :done {
-    fail Stop { exit_code: output_lost, message: "the list of {subject} is incomplete" }
+    fail Stop(output_lost, "the list of {subject} is incomplete")
+  }
+}
+
+// Whether all of a message has been written to standard error.
+spec fn was_warned(message: Str) -> Bool {
+  any Stderr.write(written) returned :done {
+    written == "poemfit: ".bytes + message.bytes + "\n".bytes
   }
 }
 
@@ -103,7 +109,7 @@ fn request_for(take poem: Poem, options: FitOptions) -> Request {
     }
 
     words = own_alignment.words(poem, written) catch e {
-      fail Stop { exit_code: bad_request, message: report.bad_alignment(written, e) }
+      fail Stop(bad_request, report.bad_alignment(written, e))
     }
 
     own.push(words)
@@ -111,7 +117,7 @@ fn request_for(take poem: Poem, options: FitOptions) -> Request {
 
   reading = Reading.of(poem, own)
   stances = choices.stances(reading, options.pin, options.release) catch e {
-    fail Stop { exit_code: bad_request, message: report.bad_choice(e) }
+    fail Stop(bad_request, report.bad_choice(e))
   }
 
   Request { poem, reading, stances }
@@ -136,7 +142,7 @@ fn wishes_for(poem: Poem, options: FitOptions) -> Wishes {
     }
 
     lines = own_cuts.lines(poem, written) catch e {
-      fail Stop { exit_code: bad_request, message: report.bad_cut(written, e) }
+      fail Stop(bad_request, report.bad_cut(written, e))
     }
 
     cuts.extend(lines)
@@ -193,10 +199,7 @@ fn fit(take poem: Poem, options: FitOptions) {
   claim if succeeds {
     any fitting.fit(_, _) returned :fitted(_, gave_way) {
       gave_way.size == 0 or any report.gave_way(_, _, named) returned message {
-        named == gave_way
-          and any Stderr.write(written) returned :done {
-            written == "poemfit: ".bytes + message.bytes + "\n".bytes
-          }
+        named == gave_way and was_warned(message)
       }
     }
   }
@@ -206,10 +209,7 @@ fn fit(take poem: Poem, options: FitOptions) {
     any fitting.fit(asked, _) returned :fitted(columns, gave_way) {
       Changes { pulled_apart: [], uneven: [] }.are_of(asked, columns, gave_way)
         or any report.spacing_changed(_, _, changes) returned message {
-          changes.are_of(asked, columns, gave_way)
-            and any Stderr.write(written) returned :done {
-              written == "poemfit: ".bytes + message.bytes + "\n".bytes
-            }
+          changes.are_of(asked, columns, gave_way) and was_warned(message)
         }
     }
   }
@@ -229,51 +229,37 @@ fn fit(take poem: Poem, options: FitOptions) {
         identical(reading, asked.reading)
           and listed == chosen
           and spans.are_cut_before(asked, chosen, named)
-          and any Stderr.write(written) returned :done {
-            written == "poemfit: ".bytes + message.bytes + "\n".bytes
-          }
+          and was_warned(message)
       }
     }
   }
 
   request = request_for(poem, options)
   wishes = wishes_for(request.poem, options)
-  cut = cutting.cut(request, wishes)
-  page = Page.for_cut(request, wishes, cut, options.width)
-  fitted = page.fit(request)
-  if cut is :too_tall(height, shortest) {
-    if fitted is :too_wide(narrowest) { tell(report.too_wide(request, wishes, page, narrowest)) }
-
-    message = report.too_tall(request, wishes, height, shortest)
-    fail Stop { exit_code: no_fit, message }
+  plan = Plan.of(request, wishes, options.width) catch refusal {
+    messages = refusal.reasons.map(reason => report.refusal(request, wishes, reason))
+    fail Stop { exit_code: no_fit, messages }
   }
 
-  match fitted {
-    :fitted(columns, gave_way) => {
-      text = if cut is :cut(chosen) {
-        cards.write(request.poem, columns, chosen, options.number, options.width)
-      } else {
-        request.poem.write(columns)
-      }
+  print(plan.text(request.poem, options.number, options.width))
+  warn_of_changes(request, plan, options.width)
+}
 
-      print(text)
-      if not gave_way.is_empty() {
-        warn(report.gave_way(request, options.width, gave_way), "what gave way")
-      }
+// Tells the poet what gave way, what spacing changed, and where the poem was cut.
+fn warn_of_changes(request: Request, plan: Plan, width: Int) {
+  proved require if plan.cards is some(chosen) { are_in_order(chosen) }
 
-      changes = Changes.of(request, columns, gave_way)
-      if not changes.is_empty() {
-        warn(report.spacing_changed(request, options.width, changes), "changed spacing")
-      }
+  if not plan.gave_way.is_empty() {
+    warn(report.gave_way(request, width, plan.gave_way), "what gave way")
+  }
 
-      if cut is :cut(chosen) and chosen.size > 1 {
-        warn(report.on_cards(request.reading, chosen, spans.cut_before(request, chosen)), "cards")
-      }
-    }
-    :too_wide(narrowest) => fail Stop {
-      exit_code: no_fit,
-      message: report.too_wide(request, wishes, page, narrowest),
-    }
+  changes = Changes.of(request, plan.columns, plan.gave_way)
+  if not changes.is_empty() {
+    warn(report.spacing_changed(request, width, changes), "changed spacing")
+  }
+
+  if plan.cards is some(chosen) and chosen.size > 1 {
+    warn(report.on_cards(request.reading, chosen, spans.cut_before(request, chosen)), "cards")
   }
 }
 
@@ -287,7 +273,7 @@ fn run(command: Command) {
 fn main() -> u8 {
   command = cli.read<Command>("poemfit") catch e { return cli.report(e) }
   run(command) catch stop {
-    tell(stop.message)
+    for message in stop.messages { tell(message) }
     return stop.exit_code
   }
 

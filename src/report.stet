@@ -9,6 +9,7 @@ import ./lists { runs }
 import ./own_alignment { BadAlignment }
 import ./own_cuts { BadCut }
 import ./pages { Page }
+import ./planning { Reason }
 import ./poem { Poem, Unreadable }
 import ./reading { Reading }
 import ./relationship { Relationship }
@@ -121,7 +122,16 @@ fn line_range(card: Card) -> Text {
   if first == last { "line {first}" } else { "lines {first}-{last}" }
 }
 
-pub fn too_wide(request: Request, wishes: Wishes, page: Page, narrowest: Int) -> Text {
+pub fn refusal(request: Request, wishes: Wishes, reason: Reason) -> Text {
+  proved require every line in wishes.own_cuts { has_words(request.poem, line) }
+
+  match reason {
+    :too_wide(page, narrowest) => too_wide(request, wishes, page, narrowest)
+    :too_tall(height, shortest) => too_tall(request, wishes, height, shortest)
+  }
+}
+
+fn too_wide(request: Request, wishes: Wishes, page: Page, narrowest: Int) -> Text {
   proved require every line in wishes.own_cuts { has_words(request.poem, line) }
 
   blame = Blame.of(request, wishes, page)
@@ -145,7 +155,7 @@ pub fn too_wide(request: Request, wishes: Wishes, page: Page, narrowest: Int) ->
   text + "The narrowest width that works is {narrowest}."
 }
 
-pub fn too_tall(request: Request, wishes: Wishes, height: Int, shortest: Int) -> Text {
+fn too_tall(request: Request, wishes: Wishes, height: Int, shortest: Int) -> Text {
   var text = "the poem doesn't fit on cards of {height.with_noun("line")}.\n"
   if wishes.is_numbered {
     text.add("A card's number takes {wishes.reserved_lines()} lines.\n")
