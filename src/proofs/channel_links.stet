@@ -1,37 +1,5 @@
 // Why a guide for each longest straight stretch keeps every straight part of a channel straight.
-part of channels
-
-spec fn is_channel(poem: Poem, gaps: [Size]) -> Bool {
-  (every gap in gaps { follows_a_gap(poem, gap) })
-    and (every at in 1..gaps.size { runs_into(poem, gaps[at - 1], gaps[at]) })
-    and every j in 0..gaps.size {
-      every i in 0..j { line(poem, gaps[i]) < line(poem, gaps[j]) }
-    }
-}
-
-spec fn follows_a_gap(poem: Poem, word: Int) -> Bool {
-  1 <= word < poem.words.size
-    and line(poem, word - 1) == line(poem, word)
-    and start(written(poem), word) - end(poem, written(poem), word - 1) > 1
-}
-
-spec fn stands_over(poem: Poem, above: Int, below: Int) -> Bool {
-  was = written(poem)
-  line(poem, above) < line(poem, below)
-    and max(end(poem, was, above - 1), end(poem, was, below - 1))
-      < min(start(was, above), start(was, below))
-}
-
-spec fn runs_into(poem: Poem, above: Int, below: Int) -> Bool {
-  was = written(poem)
-  from = max(end(poem, was, above - 1), end(poem, was, below - 1))
-  to = min(start(was, above), start(was, below))
-  from < to
-    and line(poem, above) < line(poem, below)
-    and every number in line(poem, above) + 1..line(poem, below) {
-      was_white(poem, number, from, to)
-    }
-}
+part of channel_links
 
 spec fn is_straight(poem: Poem, gaps: [Size], stretch: Stretch) -> Bool {
   Stretch { first, last, band } = stretch
