@@ -17,10 +17,15 @@ pub fn find(poem: Poem, voices: [Relationship], edit as_written: List<Int>) -> L
   claim has_words_as_written(poem, as_written) and are_faithful(poem, result, as_written)
 
   rows = poem.rows()
-  gutters = voices.flat_map(voice => voice.words)
-  plain = plain_channels(poem, rows, gutters)
+  var is_taken = List.filled(poem.words.size, false)
+  for voice in voices {
+    for word in voice.words { is_taken[word] = true }
+  }
+
+  plain = search(poem, rows, :by_eye, edit is_taken)
+  hidden = search(poem, rows, :every_way, edit is_taken)
   var found = List<Relationship>()
-  for gaps in plain + hidden_channels(poem, rows, gutters + plain.join([])) {
+  for gaps in plain + hidden {
     links = channel_links(poem, rows, gaps, edit as_written)
     found.push(Relationship { kind: :channel, words: gaps, links })
   }
@@ -28,97 +33,108 @@ pub fn find(poem: Poem, voices: [Relationship], edit as_written: List<Int>) -> L
   found
 }
 
-// Follows each gap down the page, the way that the eye would go.
-fn plain_channels(poem: Poem, rows: [Row], taken: [Size]) -> List<List<Size>> {
+// How a search sets out from a gap. The eye follows just one way down, so a chance gap can lead it
+// to a dead end. Trying every way finds the channels that were hidden like that.
+type Method = by_eye | every_way
+
+// Finds channels among the gaps that aren't taken, and takes theirs.
+fn search(poem: Poem, rows: [Row], method: Method, edit is_taken: [Bool]) -> List<List<Size>> {
   proved require poem.has_just_rows(rows)
 
   claim every gaps in result { is_channel(poem, gaps) }
 
-  var is_taken = flags_for(poem, taken), channels = List<List<Size>>()
+  // The gaps of a dead end are used up for this search, but are left free for the next.
+  var is_used = copy is_taken, channels = List<List<Size>>()
   for source in 0..poem.words.size {
-    if not is_gap(poem, source) or is_taken[source] { continue }
+    if not is_gap(poem, source) or is_used[source] { continue }
 
-    gaps = followed_down(poem, rows, [source], edit is_taken)
-    if gaps.size >= least_gaps { channels.push(gaps) }
-  }
-
-  channels
-}
-
-// A chance gap can lead the eye to a dead end, so this tries every way down from those left over.
-fn hidden_channels(poem: Poem, rows: [Row], taken: [Size]) -> List<List<Size>> {
-  proved require poem.has_just_rows(rows)
-
-  claim every gaps in result { is_channel(poem, gaps) }
-
-  var is_taken = flags_for(poem, taken), channels = List<List<Size>>()
-  for source in 0..poem.words.size {
-    if not is_gap(poem, source) or is_taken[source] { continue }
-
-    for second in ways_down(poem, rows, source, is_taken) {
-      [third, ..] = ways_down(poem, rows, second, is_taken) else continue
-      channels.push(followed_down(poem, rows, [source, second, third], edit is_taken))
-      break
+    top: List<Size> = match method {
+      :by_eye => [source]
+      :every_way => first_three_gaps(poem, rows, source, is_used) else continue
     }
+
+    gaps = followed_down(poem, rows, top, edit is_used)
+    if gaps.size < least_gaps { continue }
+
+    for gap in gaps { is_taken[gap] = true }
+    channels.push(gaps)
   }
 
   channels
 }
 
-// For each of the poem's words, whether it's one of these.
-fn flags_for(poem: Poem, words: [Size]) -> List<Bool> {
-  var flags = List.filled(poem.words.size, false)
-  for word in words { flags[word] = true }
+// The first way down from `source` that has enough gaps for a channel.
+fn first_three_gaps(poem: Poem, rows: [Row], source: Size, is_used: [Bool]) -> List<Size>? {
+  proved require poem.has_just_rows(rows) and follows_a_gap(poem, source)
 
-  flags
-}
+  claim if result is some(gaps) { is_channel(poem, gaps) }
 
-// Carries some gaps on as far down as they go, and takes them all.
-fn followed_down(poem: Poem, rows: [Row], top: [Size], edit is_taken: [Bool]) -> List<Size> {
-  proved require poem.has_just_rows(rows) and is_channel(poem, top)
-
-  claim is_channel(poem, result)
-
-  var gaps = copy top
-  while next_gap(poem, rows, gaps[gaps.size - 1], is_taken) is some(gap) { gaps.push(gap) }
-  for gap in gaps { is_taken[gap] = true }
-
-  gaps
-}
-
-// The gap below that's nearest, and then overlaps most. There's none if a word stands in the way.
-fn next_gap(poem: Poem, rows: [Row], gap: Size, is_taken: [Bool]) -> Size? {
-  proved require poem.has_just_rows(rows)
-
-  claim if result is some(next) { follows_a_gap(poem, next) and runs_into(poem, gap, next) }
-
-  (band, top) = (band_of(poem, gap), poem.words[gap].line)
-  for row in rows_within(rows, top + 1, top + reach) {
-    next = overlapping_gaps(poem, row, band)
-        .filter(other => not is_taken[other])
-        .max_by(other => band.overlap(band_of(poem, other)).size())
-      else continue
-    return if is_white_between(poem, rows, gap, next) { next } else { none }
+  for second in ways_down(poem, rows, source, is_used) {
+    if ways_down(poem, rows, second, is_used) is [third, ..] { return [source, second, third] }
   }
 
   none
 }
 
+// Carries some gaps on by eye, as far down as they go, and uses them all up.
+fn followed_down(
+  poem: Poem,
+  rows: [Row],
+  take gaps: List<Size>,
+  edit is_used: [Bool],
+) -> List<Size> {
+  proved require poem.has_just_rows(rows) and is_channel(poem, gaps)
+
+  claim is_channel(poem, result)
+
+  while next_gap(poem, rows, gaps[gaps.size - 1], is_used) is some(gap) { gaps.push(gap) }
+  for gap in gaps { is_used[gap] = true }
+
+  gaps
+}
+
+// The gap below that's nearest, and then overlaps most. There's none if a word stands in the way.
+fn next_gap(poem: Poem, rows: [Row], gap: Size, is_used: [Bool]) -> Size? {
+  proved require poem.has_just_rows(rows)
+
+  claim if result is some(next) { follows_a_gap(poem, next) and runs_into(poem, gap, next) }
+
+  nearest = gaps_under(poem, rows, gap, is_used, :nearest_row)
+  next = try nearest.max_by(other => band_of(poem, gap).overlap(band_of(poem, other)).size())
+  if is_white_between(poem, rows, gap, next) { next } else { none }
+}
+
 // Every gap that this one runs into, in reading order.
-fn ways_down(poem: Poem, rows: [Row], gap: Size, is_taken: [Bool]) -> List<Size> {
+fn ways_down(poem: Poem, rows: [Row], gap: Size, is_used: [Bool]) -> List<Size> {
   proved require poem.has_just_rows(rows)
 
   claim every next in result { follows_a_gap(poem, next) and runs_into(poem, gap, next) }
 
+  var ways = gaps_under(poem, rows, gap, is_used, :every_row)
+  ways.retain(next => is_white_between(poem, rows, gap, next))
+  ways
+}
+
+// Whether to stop at the first row that has any gaps to offer.
+type Depth = nearest_row | every_row
+
+// The unused gaps within reach below this one that share some of its columns, in reading order.
+fn gaps_under(poem: Poem, rows: [Row], gap: Size, is_used: [Bool], depth: Depth) -> List<Size> {
+  proved require poem.has_just_rows(rows)
+
+  claim every other in result { follows_a_gap(poem, other) and stands_over(poem, gap, other) }
+
   (band, top) = (band_of(poem, gap), poem.words[gap].line)
-  var ways = List<Size>()
+  var found = List<Size>()
   for row in rows_within(rows, top + 1, top + reach) {
-    for next in overlapping_gaps(poem, row, band) {
-      if not is_taken[next] and is_white_between(poem, rows, gap, next) { ways.push(next) }
+    for other in overlapping_gaps(poem, row, band) {
+      if not is_used[other] { found.push(other) }
     }
+
+    if depth == :nearest_row and not found.is_empty() { break }
   }
 
-  ways
+  found
 }
 
 // Whether the lines between two gaps leave all of their overlap white.
