@@ -1,14 +1,12 @@
 // Finds words that line up. In any text some do by chance, so these look for signs of intent.
 import unicode
 import ./lists { grouped, runs }
-import ./meaning { are_faithful, is_faithful, written }
-import ./poem { Poem, Row }
-import ./relationship { Relationship, rigid_links }
+import ./meaning { are_faithful, written }
+import ./nearness { are_near }
+import ./poem { Poem }
+import ./relationship { Relationship }
 
-// The eye doesn't connect different words that are more lines apart than this.
-pub const reach = 4
-
-// Two lines often share an end or a middle by chance.
+// Two lines often share an end by chance.
 const least_lines = 3
 
 // Lines that begin in the same column, anywhere in the poem.
@@ -31,7 +29,7 @@ pub fn aligned_starts(
 ) -> List<Relationship> {
   claim are_faithful(poem, result, written(poem))
 
-  (phrases, stanzas) = (phrase_columns(poem), stanza_tops(poem))
+  (phrases, stanzas) = (poem.phrase_columns(), stanza_tops(poem))
   var found = List<Relationship>()
   for stack in grouped(poem.indexes(), word => poem.words[word].column) {
     // A word inside a phrase only counts if a phrase hangs directly under it, or it's repeated.
@@ -81,7 +79,7 @@ fn broken_at_margins(poem: Poem, stanzas: [Size], words: [Size]) -> List<List<Si
 pub fn aligned_ends(poem: Poem) -> List<Relationship> {
   claim are_faithful(poem, result, written(poem))
 
-  phrases = phrase_columns(poem)
+  phrases = poem.phrase_columns()
   last_words = poem.indexes().filter(word => poem.ends_line(word) or poem.starts_phrase(word + 1))
   grouped(last_words, word => poem.words[word].end())
     .flat_map(stack => runs(stack, (above, below) => are_near(poem, above, below)))
@@ -89,92 +87,6 @@ pub fn aligned_ends(poem: Poem) -> List<Relationship> {
       words => words.size >= least_lines and words.any(word => phrases[word] != phrases[words[0]])
     )
     .map(words => Relationship.rigid(:ends, poem, words))
-}
-
-// Lines of one phrase each that begin in different columns, and have the same middle. Centering has
-// to round, so the middles may differ by half a column.
-pub fn centered_lines(poem: Poem) -> List<Relationship> {
-  claim are_faithful(poem, result, written(poem))
-
-  phrases = phrase_columns(poem)
-  passages = runs(poem.rows(), (above, below) => {
-    are_near(poem, above.first, below.first)
-      and [above, below].all(row => phrases[row.last] == phrases[row.first])
-  })
-
-  var found = List<Relationship>()
-  for rows in passages {
-    for block in centered_blocks(poem, rows) {
-      found.push(centered(poem, rows[block.start..block.end]))
-    }
-  }
-
-  found
-}
-
-// The rows from `start` up to, but not including, `end`.
-data Block { start: Size, end: Size }
-
-// Any row may begin a block, since the one above it may be a title that's a little off. Blocks that
-// share a row are joined.
-fn centered_blocks(poem: Poem, rows: [Row]) -> List<Block> {
-  var blocks = List<Block>(), end_by_middle = Map<Int, Size>()
-  for start, top in rows {
-    // This would only find the rest of an earlier block, and take as long to do it.
-    middle = twice_middle(poem, top)
-    if end_by_middle.get(middle) is some(reached) and start < reached { continue }
-
-    var end = start + 1
-    while end < rows.size and (twice_middle(poem, rows[end]) - middle).abs() <= 1 { end += 1 }
-    end_by_middle[middle] = end
-
-    indent = poem.words[top.first].column
-    is_flush_left = rows[start..end].all(row => poem.words[row.first].column == indent)
-    if end - start < least_lines or is_flush_left { continue }
-
-    if edit blocks.last() is some(above) and start < above.end {
-      above.end = max(above.end, end)
-    } else {
-      blocks.push(Block { start, end })
-    }
-  }
-
-  blocks
-}
-
-fn twice_middle(poem: Poem, row: Row) -> Int {
-  poem.words[row.first].column + poem.words[row.last].end()
-}
-
-fn centered(poem: Poem, block: [Row]) -> Relationship {
-  require block.size > 0
-  proved require poem.has_rows(block)
-
-  claim is_faithful(poem, result, written(poem))
-
-  // Each line moves whole, so that neither of its ends leaves the other behind.
-  words = words_of(block)
-  prove every row in block {
-    every word in 0..poem.words.size {
-      if poem.words[word].line == poem.words[row.first].line { words.has(word) }
-    }
-  }
-
-  prove words.has(block[0].first)
-  links = rigid_links(poem, words)
-  Relationship { kind: :center, words: block.map(row => row.first), links }
-}
-
-fn words_of(rows: [Row]) -> List<Size> {
-  claim every row in rows {
-    every word in row.first..=row.last { result.has(word) }
-  }
-
-  claim every word in result {
-    any row in rows { row.first <= word <= row.last }
-  }
-
-  rows.flat_map(row => List.filled_by(row.last - row.first + 1, at => Size(row.first + at)))
 }
 
 // A repeat doesn't count if it just follows from where the two phrases begin.
@@ -192,23 +104,8 @@ fn are_connected(poem: Poem, above: Size, below: Size) -> Bool {
   are_near(poem, above, below) or is_same_word(poem, above, below)
 }
 
-fn are_near(poem: Poem, above: Size, below: Size) -> Bool {
-  poem.words[below].line - poem.words[above].line <= reach
-}
-
 fn is_same_word(poem: Poem, a: Size, b: Size) -> Bool {
   unicode.equals_no_case(poem.words[a].text, poem.words[b].text)
-}
-
-// For each word, the column in which its phrase begins.
-fn phrase_columns(poem: Poem) -> List<Int> {
-  var columns = List<Int>(), column = 0
-  for index, word in poem.words {
-    if poem.starts_phrase(index) { column = word.column }
-    columns.push(column)
-  }
-
-  columns
 }
 
 // For each word, the line on which its stanza begins.

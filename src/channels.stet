@@ -1,9 +1,9 @@
 // Finds white channels: gaps between words that run on into each other, down the page.
-import ./alignments { reach }
 import ./bands { Band, rows_within }
 import ./channel_links { channel_links }
 import ./gaps { band_of, follows_a_gap, is_channel, is_gap, runs_into, stands_over }
 import ./meaning { are_faithful, end, has_words_as_written, line, start, written }
+import ./nearness { reach }
 import ./poem { Poem, Row }
 import ./relationship { Relationship }
 

@@ -128,6 +128,17 @@ pub fn Poem.starts_phrase(self, index: Int) -> Bool {
   @starts_line(index) or @gap_before(index) > 1
 }
 
+// For each word, the column in which its phrase begins.
+pub fn Poem.phrase_columns(self) -> List<Int> {
+  var columns = List<Int>(), column = 0
+  for index, word in @words {
+    if @starts_phrase(index) { column = word.column }
+    columns.push(column)
+  }
+
+  columns
+}
+
 pub fn Poem.indexes(self) -> List<Size> { List.filled_by(@words.size, index => Size(index)) }
 
 // A line that has words, by the indexes of its first and last.

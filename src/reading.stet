@@ -1,5 +1,6 @@
 // Reads a poem for all its relationships, and names them.
 import ./alignments
+import ./centers
 import ./channels
 import ./meaning { are_faithful, has_words_as_written, written }
 import ./poem { Poem }
@@ -36,7 +37,7 @@ pub fn Reading.of(poem: Poem, own: [List<Size>] = []) -> Reading {
     + alignments.aligned_starts(poem, on_even_stairs, voice_of)
     + flights.filter(flight => not is_a_turn(poem, voices_found, voice_of, flight))
     + alignments.aligned_ends(poem)
-    + alignments.centered_lines(poem)
+    + centers.find(poem)
     + own.map(words => Relationship.rigid(:own, poem, words))
   prove are_faithful(poem, relationships, written(poem))
   relationships.append(channels.find(poem, voices_found, edit as_written))

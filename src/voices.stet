@@ -1,9 +1,9 @@
 // Finds parallel voices: a column of phrases with its own margin, and a white gutter between it and
 // the text to its left.
-import ./alignments { reach }
 import ./bands { Band, rows_within, visible_width }
 import ./lists { grouped, runs }
 import ./meaning { are_apart, are_faithful, is_faithful, keeps_gutter, was_white, written }
+import ./nearness { reach }
 import ./poem { Poem, Row }
 import ./relationship { Relationship, rigid_links }
 
