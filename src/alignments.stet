@@ -20,8 +20,7 @@ pub fn margins(poem: Poem) -> List<Relationship> {
 }
 
 // Words that begin in the same column. `on_even_stairs` has the words that begin evenly stepped
-// lines, whose place the stair explains, whatever stands above them. `voice_of` says which voice a
-// word is in. An alignment stops at a voice's nearest word, so that releasing the voice frees it.
+// lines, and `voice_of` says which voice a word is in.
 pub fn aligned_starts(
   poem: Poem,
   on_even_stairs: Set<Size>,
@@ -32,31 +31,59 @@ pub fn aligned_starts(
   (phrases, stanzas) = (poem.phrase_columns(), stanza_tops(poem))
   var found = List<Relationship>()
   for stack in grouped(poem.indexes(), word => poem.words[word].column) {
-    // A word inside a phrase only counts if a phrase hangs directly under it, or it's repeated.
-    var placed = List<Size>()
-    for at, word in stack {
-      below = stack.get(at + 1)
-      is_hung_from = below is some(next)
-        and are_touching(poem, word, next)
-        and poem.starts_phrase(next)
-        and not on_even_stairs.has(next)
-      is_repeated = (below is some(next) and is_repeat(poem, phrases, word, next))
-        or (at > 0 and is_repeat(poem, phrases, stack[at - 1], word))
-      if poem.starts_phrase(word) or is_hung_from or is_repeated { placed.push(word) }
-    }
-
-    connected = runs(placed, (above, below) => {
-      are_in_one_voice = voice_of.get(above) is some(voice) and voice_of.get(below) == voice
-      are_connected(poem, above, below) and not are_in_one_voice
-    })
-
-    for words in connected.flat_map(run => broken_at_margins(poem, stanzas, run)) {
-      is_margin = words.all(word => poem.starts_line(word))
-      if words.size >= 2 and not is_margin { found.push(Relationship.rigid(:align, poem, words)) }
+    counted = words_that_count(poem, phrases, on_even_stairs, stack)
+    tied = runs(counted, (above, below) => are_tied(poem, voice_of, above, below))
+    for words in tied.flat_map(run => broken_at_margins(poem, stanzas, run)) {
+      if is_worth_listing(poem, words) { found.push(Relationship.rigid(:align, poem, words)) }
     }
   }
 
   found
+}
+
+// `stack` has all the words that begin in one column. One that's inside a phrase only counts if a
+// phrase hangs directly under it, or it's repeated.
+fn words_that_count(
+  poem: Poem,
+  phrases: [Int],
+  on_even_stairs: Set<Size>,
+  stack: [Size],
+) -> List<Size> {
+  var counted = List<Size>()
+  for at, word in stack {
+    below = stack.get(at + 1)
+    is_hung_from = below is some(next) and hangs_from(poem, on_even_stairs, word, next)
+    is_repeated = (below is some(next) and is_repeat(poem, phrases, word, next))
+      or (at > 0 and is_repeat(poem, phrases, stack[at - 1], word))
+    if poem.starts_phrase(word) or is_hung_from or is_repeated { counted.push(word) }
+  }
+
+  counted
+}
+
+// An even stair explains where its lines begin, whatever stands above them.
+fn hangs_from(poem: Poem, on_even_stairs: Set<Size>, above: Size, below: Size) -> Bool {
+  are_touching(poem, above, below) and poem.starts_phrase(below) and not on_even_stairs.has(below)
+}
+
+// A repeat doesn't count if it just follows from where the two phrases begin.
+fn is_repeat(poem: Poem, phrases: [Int], above: Size, below: Size) -> Bool {
+  are_touching(poem, above, below)
+    and is_same_word(poem, above, below)
+    and phrases[above] != phrases[below]
+}
+
+fn are_tied(poem: Poem, voice_of: Map<Size, Size>, above: Size, below: Size) -> Bool {
+  are_connected(poem, above, below) and not are_in_one_voice(voice_of, above, below)
+}
+
+fn are_connected(poem: Poem, above: Size, below: Size) -> Bool {
+  are_near(poem, above, below) or is_same_word(poem, above, below)
+}
+
+// An alignment stops at a voice's nearest word, so that releasing the voice frees it.
+fn are_in_one_voice(voice_of: Map<Size, Size>, above: Size, below: Size) -> Bool {
+  voice_of.get(above) is some(voice) and voice_of.get(below) == voice
 }
 
 // Stanzas in which these words begin a line are already held together by their margin, so each
@@ -75,6 +102,11 @@ fn broken_at_margins(poem: Poem, stanzas: [Size], words: [Size]) -> List<List<Si
   pieces + [piece]
 }
 
+// Words that all begin lines are already listed, as a margin.
+fn is_worth_listing(poem: Poem, words: [Size]) -> Bool {
+  words.size >= 2 and not words.all(word => poem.starts_line(word))
+}
+
 // Phrases that begin in different columns and end in the same one, as when they're set flush right.
 pub fn aligned_ends(poem: Poem) -> List<Relationship> {
   claim are_faithful(poem, result, written(poem))
@@ -89,19 +121,8 @@ pub fn aligned_ends(poem: Poem) -> List<Relationship> {
     .map(words => Relationship.rigid(:ends, poem, words))
 }
 
-// A repeat doesn't count if it just follows from where the two phrases begin.
-fn is_repeat(poem: Poem, phrases: [Int], above: Size, below: Size) -> Bool {
-  are_touching(poem, above, below)
-    and is_same_word(poem, above, below)
-    and phrases[above] != phrases[below]
-}
-
 fn are_touching(poem: Poem, above: Size, below: Size) -> Bool {
   poem.words[below].line == poem.words[above].line + 1
-}
-
-fn are_connected(poem: Poem, above: Size, below: Size) -> Bool {
-  are_near(poem, above, below) or is_same_word(poem, above, below)
 }
 
 fn is_same_word(poem: Poem, a: Size, b: Size) -> Bool {
