@@ -3,38 +3,62 @@ import ./board { Board }
 import ./links { Link, locked }
 import ./poem { Poem }
 
-// Each stair takes a size of step in turn, and the earlier ones get room first. If that spoils like
-// stairs that one size would fit, they all start again, and each set of like stairs goes first.
+// Gives each stair one size of step, if it can. First the stairs take turns, and the earlier ones
+// get room first. If that spoils some, a second attempt starts afresh with the sets of like stairs.
+//
+// The sets don't simply go first, since that has a cost. A whole set takes one size, though its
+// stairs might each have been even at a size of its own, and it gets room ahead of earlier stairs.
+// So that's only done where it mends a stair.
 pub fn keep_even(poem: Poem, stairs: [List<Size>], edit board: Board) {
   claim board.is_within(old board)
 
   if stairs.is_empty() { return }
 
   poem_width = poem.width()
-  var afresh = copy board, is_even = List<Bool>()
-  for stair in stairs {
-    is_even.push(try_one_size(poem, [stair], poem_width, edit board))
+  afresh = copy board
+  spoiled = take_turns(poem, stairs, poem_width, edit board)
+  if spoiled.is_empty() { return }
+
+  if with_sets_first(poem, stairs, spoiled, poem_width, afresh) is some(mended) { board = mended }
+}
+
+// Gives each stair a size of its own, in order. Returns the indexes of those that no size fits.
+fn take_turns(poem: Poem, stairs: [List<Size>], poem_width: Int, edit board: Board) -> List<Size> {
+  claim board.is_within(old board)
+
+  var spoiled = List<Size>()
+  for index, stair in stairs {
+    if not try_one_size(poem, [stair], poem_width, edit board) { spoiled.push(index) }
   }
 
-  if not is_even.has(false) { return }
+  spoiled
+}
 
-  var is_settled = List.filled(stairs.size, false), has_mended = false
+// Gives each set of like stairs one size, and then lets the rest take turns. Returns none if no set
+// that took a size has one of the `spoiled` stairs.
+fn with_sets_first(
+  poem: Poem,
+  stairs: [List<Size>],
+  spoiled: [Size],
+  poem_width: Int,
+  take board: Board,
+) -> Board? {
+  claim if result is some(mended) { mended.is_within(old board) }
+
+  var has_size = List.filled(stairs.size, false)
   for set in like_sets(poem, stairs) {
-    if not try_one_size(poem, set.map(index => stairs[index]), poem_width, edit afresh) { continue }
-
-    for index in set {
-      is_settled[index] = true
-      if not is_even[index] { has_mended = true }
+    if try_one_size(poem, set.map(index => stairs[index]), poem_width, edit board) {
+      for index in set { has_size[index] = true }
     }
   }
 
-  if not has_mended { return }
+  if not spoiled.any(index => has_size[index]) { return none }
 
   for index, stair in stairs {
-    if not is_settled[index] { _ = try_one_size(poem, [stair], poem_width, edit afresh) }
+    if not has_size[index] { _ = try_one_size(poem, [stair], poem_width, edit board) }
   }
 
-  board = afresh
+  board
 }
 
 // Gives like stairs equal steps, if any size of step has room. The best is the one that shrinks
