@@ -74,7 +74,7 @@ pub fn arrange(request: Request, width: Int) -> List<Int> {
     hold_remains(request.poem, request.reading.relationships[index], edit board)
   }
 
-  spread.spread(request.poem, even_stairs(request), edit board)
+  spread.spread(request.poem, stairs_to_keep_even(request), edit board)
   prove held.allows(board.columns) and frame.allows(board.columns, width)
   proof promises.frame_keeps_promises(poem, pinned, frame, board.columns, width)
   columns = board.columns[..frame.right_edge]
@@ -240,7 +240,8 @@ proof fn ignores_frame(request: Request, columns: [Int], framed: [Int]) {
   }
 }
 
-fn even_stairs(request: Request) -> List<List<Size>> {
+// The even stairs that aren't released, in the order that they get room: the pinned ones first.
+fn stairs_to_keep_even(request: Request) -> List<List<Size>> {
   (request.with_stance(:pinned) + request.with_stance(:held))
     .filter(index => request.reading.relationships[index].kind == :steps)
     .flat_map(index => steps.even_stairs(request.poem, request.reading.relationships[index]))

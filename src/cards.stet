@@ -7,6 +7,9 @@ pub data Card { first: Size, last: Size }
 
 pub fn Card.height(self) -> Int { @last - @first + 1 }
 
+// A stretch of lines that can't be cut. It's the smallest card that those lines can be on.
+pub type Block = Card
+
 // Puts the poem's words on cards, beginning a new one at each line of words that `is_cut` marks.
 pub fn divided(poem: Poem, is_cut: [Bool]) -> List<Card> {
   require is_cut.size == poem.line_count

@@ -1,6 +1,6 @@
 // Cuts a poem into cards, or refuses it for its height.
 import ./cards {
-  Card, are_no_taller, begins_a_card, cards_text, divided, fit_height, has_words, is_at_top,
+  Block, Card, are_no_taller, begins_a_card, cards_text, divided, fit_height, has_words, is_at_top,
   share_out,
 }
 import ./fitting { Request }
@@ -102,7 +102,7 @@ pub fn cut(request: Request, wishes: Wishes) -> Outcome {
 }
 
 // The stretches that the pins hold together. They're the cards that making every allowed cut gives.
-pub fn blocks_of(poem: Poem, pins: [Span], own_cuts: Set<Size>) -> List<Card> {
+pub fn blocks_of(poem: Poem, pins: [Span], own_cuts: Set<Size>) -> List<Block> {
   claim share_out(poem, result)
   claim every line in own_cuts {
     if has_words(poem, line) { begins_a_card(result, line) }
@@ -143,7 +143,7 @@ pub spec fn Outcome.text(self, poem: Poem, columns: [Int], is_numbered: Bool, wi
 }
 
 // However the poem is cut, some card has all of a block.
-proof fn stays_whole(request: Request, own_cuts: Set<Size>, block: Card, cards: [Card]) {
+proof fn stays_whole(request: Request, own_cuts: Set<Size>, block: Block, cards: [Card]) {
   require has_words(request.poem, block.first) and has_words(request.poem, block.last)
   require every word in request.poem.words {
     if block.first < word.line <= block.last {

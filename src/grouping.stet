@@ -1,5 +1,5 @@
 // Chooses which blocks of lines share a card.
-import ./cards { Card, are_in_order, are_no_taller, begins_a_card }
+import ./cards { Block, Card, are_in_order, are_no_taller, begins_a_card }
 
 // What counts against a way of cutting. The fields are compared in this order.
 data Cost {
@@ -30,7 +30,7 @@ fn Cost.with_cut(self, is_inside_stanza: Bool, relationships: Int) -> Cost {
 
 // Each block has to fit on a card. For each line, `is_own` says whether it has to begin a card, and
 // `crossings` how many relationships a cut there goes through.
-pub fn best_cards(blocks: [Card], height: Int, is_own: [Bool], crossings: [Int]) -> List<Card> {
+pub fn best_cards(blocks: [Block], height: Int, is_own: [Bool], crossings: [Int]) -> List<Card> {
   proved require are_in_order(blocks) and are_no_taller(blocks, height)
   proved require every block in blocks { block.first < is_own.size }
 
@@ -73,14 +73,14 @@ pub fn best_cards(blocks: [Card], height: Int, is_own: [Bool], crossings: [Int])
 }
 
 // Whether `blocks[start..end]` may share a card.
-spec fn make_a_card(blocks: [Card], start: Int, end: Int, height: Int, is_own: [Bool]) -> Bool {
+spec fn make_a_card(blocks: [Block], start: Int, end: Int, height: Int, is_own: [Bool]) -> Bool {
   0 <= start < end <= blocks.size
     and blocks[end - 1].last < blocks[start].first + height
     and every at in start + 1..end { is_own.get(blocks[at].first) == false }
 }
 
 // Whether the cards are made of the first `count` blocks, and begin at each of the poet's own cuts.
-pub spec fn gather(blocks: [Card], cards: [Card], count: Int, is_own: [Bool]) -> Bool {
+pub spec fn gather(blocks: [Block], cards: [Card], count: Int, is_own: [Bool]) -> Bool {
   0 <= count <= blocks.size
     and are_in_order(cards)
     and (every card in cards {

@@ -6,7 +6,7 @@ import ./poem { Poem, Row, Word }
 pub type BadAlignment = malformed | no_such_line(Int) | no_word(line: Int) | too_few_words
 
 // The lines from `first` to `last`, including both.
-data Span { first: Int, last: Int }
+data LineRange { first: Int, last: Int }
 
 // Returns the word that covers the column on each of the lines, leaving out blank lines.
 pub fn words(poem: Poem, written: Str) -> List<Size> {
@@ -14,30 +14,30 @@ pub fn words(poem: Poem, written: Str) -> List<Size> {
 
   (list, some(digits)) = written.cut(':') else fail BadAlignment.malformed
   (column, rows) = (position(digits), poem.rows())
-  spans = list.split(',').list()
+  ranges = list.split(',').list()
 
   var found = Set<Size>()
-  for count, span in spans {
+  for count, range in ranges {
     invariant every word in found { word < poem.words.size }
     invariant every index, word in poem.words {
       found.has(index)
-        == (covers(word, column) and any done in spans[..count] { includes(done, word.line + 1) })
+        == (covers(word, column) and any done in ranges[..count] { includes(done, word.line + 1) })
     }
 
-    invariant every done in spans[..count] {
+    invariant every done in ranges[..count] {
       every word in poem.words {
         if includes(done, word.line + 1) { has_word_at(poem, word.line, column) }
       }
     }
 
-    found.extend(words_on(poem, rows, Span.read(span), column))
+    found.extend(words_on(poem, rows, LineRange.read(range), column))
   }
 
   if found.size < 2 { fail BadAlignment.too_few_words }
   found.keys().sorted()
 }
 
-fn Span.read(written: Str) -> Span {
+fn LineRange.read(written: Str) -> LineRange {
   claim if succeeds {
     every line: Int {
       includes(written, line) == (result.first <= line <= result.last)
@@ -47,24 +47,24 @@ fn Span.read(written: Str) -> Span {
   (from, to) = written.cut('-')
   (first, last) = (position(from), position(to else from))
   if first > last { fail BadAlignment.malformed }
-  Span { first, last }
+  LineRange { first, last }
 }
 
-fn words_on(poem: Poem, rows: [Row], span: Span, column: Int) -> List<Size> {
+fn words_on(poem: Poem, rows: [Row], range: LineRange, column: Int) -> List<Size> {
   proved require poem.has_just_rows(rows)
 
   claim if succeeds {
     (every word in result { word < poem.words.size }) and every index, word in poem.words {
-      is_on_span = span.first <= word.line + 1 <= span.last
-      result.has(index) == (is_on_span and covers(word, column))
-        and (not is_on_span or has_word_at(poem, word.line, column))
+      is_in_range = range.first <= word.line + 1 <= range.last
+      result.has(index) == (is_in_range and covers(word, column))
+        and (not is_in_range or has_word_at(poem, word.line, column))
     }
   }
 
-  if span.last > poem.line_count { fail BadAlignment.no_such_line(span.last) }
+  if range.last > poem.line_count { fail BadAlignment.no_such_line(range.last) }
 
   var found = List<Size>()
-  for row in rows_within(rows, span.first - 1, span.last - 1) {
+  for row in rows_within(rows, range.first - 1, range.last - 1) {
     found.push(word_at(poem, row, column) else fail BadAlignment.no_word(row.line + 1))
   }
 
@@ -96,14 +96,14 @@ pub spec fn are_pointed_out(poem: Poem, written: Str, chosen: [Size]) -> Bool {
   (list, some(digits)) = written.cut(':') else return false
   column = parsed_int(digits.trim()) else return false
   every index, word in poem.words {
-    is_listed = any span in list.parts(',') { includes(span, word.line + 1) }
+    is_listed = any range in list.parts(',') { includes(range, word.line + 1) }
     chosen.has(index) == (is_listed and covers(word, column))
       and (not is_listed or has_word_at(poem, word.line, column))
   }
 }
 
-spec fn includes(span: [u8], line: Int) -> Bool {
-  (from, to) = span.cut('-')
+spec fn includes(range: [u8], line: Int) -> Bool {
+  (from, to) = range.cut('-')
   first = parsed_int(from.trim()) else return false
   last = parsed_int((to else from).trim()) else return false
   first <= line <= last

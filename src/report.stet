@@ -60,10 +60,11 @@ pub fn overview(poem: Poem, reading: Reading) -> Text {
     listing(poem, reading, List.filled_by(reading.relationships.size, index => Size(index)))
   }
 
-  "{numbered(poem)}\n{found}"
+  "{under_ruler(poem)}\n{found}"
 }
 
-fn numbered(poem: Poem) -> Text {
+// The poem as it was written, with its columns marked above it and its lines counted at the side.
+fn under_ruler(poem: Poem) -> Text {
   digits = "{poem.line_count}".size
   var text = " ".repeat(digits + 2)
   for column in 1..=poem.width() {
@@ -107,7 +108,7 @@ pub fn spacing_changed(request: Request, width: Int, changes: Changes) -> Text {
 pub fn on_cards(reading: Reading, cards: [Card], cut_before: [List<Size>]) -> Text {
   var text = "the poem is on {cards.size} cards:"
   for at, card in cards {
-    text.add("\n  card {at + 1}: {line_range(card)}")
+    text.add("\n  card {at + 1}: {line_noun(card.height())} {line_range(card.first, card.last)}")
     if at > 0 and cards[at - 1].runs_into(card) { text.add("; begins inside a stanza") }
     if not cut_before[at].is_empty() {
       text.add("; cuts {cut_before[at].map(index => reading.names[index]).join(", ")}")
@@ -115,11 +116,6 @@ pub fn on_cards(reading: Reading, cards: [Card], cut_before: [List<Size>]) -> Te
   }
 
   text
-}
-
-fn line_range(card: Card) -> Text {
-  (first, last) = (card.first + 1, card.last + 1)
-  if first == last { "line {first}" } else { "lines {first}-{last}" }
 }
 
 pub fn refusal(request: Request, wishes: Wishes, reason: Reason) -> Text {
@@ -218,14 +214,18 @@ fn lines_of(poem: Poem, relationship: Relationship) -> Text {
 
 // As in "lines 1, 3 and 5-8". The lines have to be in order.
 fn line_list(lines: [Size]) -> Text {
-  spans = runs(lines, (above, below) => below <= above + 1)
-  names = spans.map(span => {
-    (first, last) = (span[0] + 1, span[span.size - 1] + 1)
-    if first == last { "{first}" } else { "{first}-{last}" }
-  })
+  stretches = runs(lines, (above, below) => below <= above + 1)
+  ranges = stretches.map(stretch => line_range(stretch[0], stretch[stretch.size - 1]))
+  "{line_noun(lines.size)} {short_list(ranges, stretches.map(stretch => stretch.size))}"
+}
 
-  list = short_list(names, spans.map(span => span.size))
-  "{if lines.size == 1 { "line" } else { "lines" }} {list}"
+fn line_noun(count: Int) -> Str {
+  if count == 1 { "line" } else { "lines" }
+}
+
+// As in "5-8", or "5" for one line.
+fn line_range(first: Size, last: Size) -> Text {
+  if first == last { "{first + 1}" } else { "{first + 1}-{last + 1}" }
 }
 
 // As in "a, b and c", or "a, b, c and 5 more". `counts` has how many things each item stands for.

@@ -1,6 +1,7 @@
 // Shares out the room that's left once the relationships are held. Each indent, gap and right
 // margin is a spring that starts closed. They all open together, in proportion to the size that
 // they had, and each stops when it has that size again or runs out of room.
+import ./bands { visible_width }
 import ./board { Board, LinkId }
 import ./links { Link }
 import ./poem { Poem }
@@ -20,7 +21,7 @@ pub fn spread(poem: Poem, even_stairs: [List<Size>], edit board: Board) {
   var gaps = gap_springs(poem, edit board)
 
   // A gap of two columns still reads as a pause, so every gap gets that before any gets more.
-  for edit gap in gaps { gap.open_to(2, edit board) }
+  for edit gap in gaps { gap.open_to(visible_width, edit board) }
 
   stairs.keep_even(poem, even_stairs, edit board)
 
