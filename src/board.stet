@@ -2,7 +2,7 @@
 // always has every mark as far left as they allow, so a link is refused only if no layout could
 // hold it beside the ones that were kept.
 import ./link_table { LinkTable }
-import ./links { Link, all_hold, holds, is_layout, is_left_of, tightest }
+import ./links { Link, all_hold, is_layout, is_left_of, tightest }
 import ./promises { Frame }
 import ./pushing { Trial, leaves_room, make_room, retrace, undo, undone }
 

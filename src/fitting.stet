@@ -1,12 +1,11 @@
-// Fits a poem to a width, or refuses it. The claims of `fit` are the rules in NOTES.md.
-import ./board { Board }
-import ./links { Link, all_hold, holds }
-import ./meaning { is_joined, is_kept, keeps_phrases, written }
-import ./poem { Poem }
-import ./promises { Frame, Pins, keeps_promises, with_frame }
-import ./reading { Reading }
-import ./spread
+// Fits a poem to a width, or refuses it. The claims of `fit` are NOTES.md's rules on where the
+// words go. README.md says which of the others are proved.
 import ./arranging
+import ./links { Link, holds }
+import ./meaning { is_kept, keeps_phrases }
+import ./poem { Poem }
+import ./promises { Pins, keeps_promises }
+import ./reading { Reading }
 
 // A held relationship gives way if there's no room for it, and a pinned one never does.
 pub type Stance = pinned | held | released

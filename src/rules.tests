@@ -1,4 +1,4 @@
-// Tries the rules in NOTES.md on random poems, at every width.
+// Tries NOTES.md's rules of fitting on random poems, at every width.
 import random
 import ./arranging
 import ./fitting { Request }
