@@ -1,8 +1,8 @@
 // Finds white channels: gaps between words that run on into each other, down the page.
-import ./bands { Band, rows_within }
+import ./bands { rows_within }
 import ./channel_links { channel_links }
 import ./gaps { band_of, follows_a_gap, is_channel, is_gap, runs_into, stands_over }
-import ./meaning { are_faithful, end, has_words_as_written, line, start, written }
+import ./meaning { are_faithful, has_words_as_written }
 import ./nearness { reach }
 import ./poem { Poem, Row }
 import ./relationship { Relationship }
@@ -127,8 +127,13 @@ fn gaps_under(poem: Poem, rows: [Row], gap: Size, is_used: [Bool], depth: Depth)
   (band, top) = (band_of(poem, gap), poem.words[gap].line)
   var found = List<Size>()
   for row in rows_within(rows, top + 1, top + reach) {
-    for other in overlapping_gaps(poem, row, band) {
-      if not is_used[other] { found.push(other) }
+    (_, some(first)) = band.banks(poem, row) else continue
+    for word in first..=row.last {
+      if is_gap(poem, word) and not is_used[word] and band.overlap(band_of(poem, word)).size() > 0 {
+        found.push(word)
+      }
+
+      if poem.words[word].column >= band.end { break }
     }
 
     if depth == :nearest_row and not found.is_empty() { break }
@@ -146,24 +151,4 @@ fn is_white_between(poem: Poem, rows: [Row], above: Size, below: Size) -> Bool {
   overlap = band_of(poem, above).overlap(band_of(poem, below))
   between = rows_within(rows, poem.words[above].line + 1, poem.words[below].line - 1)
   between.all(row => overlap.is_white(poem, row))
-}
-
-fn overlapping_gaps(poem: Poem, row: Row, band: Band) -> List<Size> {
-  proved require poem.has_row(row)
-
-  claim every gap in result {
-    follows_a_gap(poem, gap)
-      and line(poem, gap) == row.line
-      and max(band.start, end(poem, written(poem), gap - 1))
-        < min(band.end, start(written(poem), gap))
-  }
-
-  (_, some(first)) = band.banks(poem, row) else return []
-  var gaps = List<Size>()
-  for word in first..=row.last {
-    if is_gap(poem, word) and band.overlap(band_of(poem, word)).size() > 0 { gaps.push(word) }
-    if poem.words[word].column >= band.end { break }
-  }
-
-  gaps
 }
