@@ -43,7 +43,6 @@
 - Text that isn't UTF-8, or has a control character or a Unicode line separator, is refused.
 
 ### Finding relationships
-- A phrase is a run of words with single spaces between them. A wider space is a gap.
 - A margin takes two lines, anywhere in the poem.
 - An alignment takes two words, each at most four lines from the next that counts in its column,
   unless that's the same word. A word inside a phrase only counts if it's repeated directly over or

@@ -1,16 +1,17 @@
 # poemfit
 
-Fits a spatial poem to a narrower page, such as a bedside card. It reads the poem for stepped lines,
-aligned words, parallel voices and white channels, and shrinks the free space while it holds them.
-No word is changed or moved to another line. Print the result in a fixed-width font.
-
-Build it with `stet release -o out/poemfit`. Both commands take a text file, or standard input.
-
-The Braille blank (U+2800) and two Hangul fillers (U+3164, U+FFA0) count as white space wherever
-they stand, and are printed as plain spaces. U+3164 takes two columns, and the others one.
+poemfit fits a poem to a narrower page, such as a bedside card, and keeps its shape. It's for poems
+whose spacing matters, which ordinary wrapping would ruin. It finds the stepped lines, aligned
+words, parallel voices and white channels, and shrinks the free space around them. No word is
+changed or moved to another line. If the poem can't fit, it tells you the narrowest width that
+works.
 
 ## Fitting a poem
-This poem is 54 columns wide.
+Run these commands in a terminal, from this folder. First build the program, which takes the Stet
+toolchain, with `stet release -o out/poemfit`.
+
+Then give `fit` a poem in a plain text file, and the width of your page in columns. A column is the
+room that one ordinary letter takes. This poem is 54 columns wide, and is fitted to 44.
 
     $ out/poemfit fit examples/night-ward.txt --width 44
     Night Ward
@@ -30,8 +31,17 @@ This poem is 54 columns wide.
     again               and here is morning
                                     morning
 
+Add `> card.txt` to save the result, and print it in a fixed-width font. If you name no file, the
+poem is read from standard input.
+
+Poems from the web are often indented with the Braille blank (U+2800) or one of two Hangul fillers
+(U+3164, U+FFA0). Those count as white space wherever they stand, and are printed as plain spaces.
+U+3164 takes two columns, and the others take one.
+
 ## Seeing its relationships
-`read` prints the poem with its lines and columns numbered, and then names what it found.
+A *relationship* is one part of a poem's shape, such as two words that line up. `read` prints the
+poem with its lines and columns numbered, and then names the relationships that it found. Here is
+just that list.
 
     $ out/poemfit read examples/night-ward.txt | tail -n 5
       margin-1   lines 1, 3, 7-9 and 4 more  these lines begin in column 1
@@ -39,6 +49,9 @@ This poem is 54 columns wide.
       align-1    lines 15-16                 "morning" and "morning" begin in column 41
       steps-1    lines 3-5                   "the", "comes" and "down" step to the right
       channel-1  lines 13-15                 a white channel runs down before "and", "and" and "and"
+
+There are seven kinds. A *phrase* is a run of words with single spaces between them, and a wider
+space is a *gap*.
 
 | Kind | What it is | What holding it keeps |
 |-|-|-|
@@ -50,28 +63,6 @@ This poem is 54 columns wide.
 | `steps` | Lines that each begin further to one side | A line that drops from the end of another still does. Other steps don't shrink below two columns |
 | `channel` | Gaps that run into each other down the page | Each gap keeps two columns, and it stays straight where it was |
 
-## What the reading misses
-Words often line up by chance, so the reading is wary. What `read` doesn't list isn't held, even by
-`--pin all`, and you aren't told if it's lost. It's known to miss these, which `--align` helps with:
-- A refrain in one column, more than four lines apart, with another phrase in that column between.
-  If it begins in column 27 of lines 1 and 10, `--align 1,10:27` keeps it in line.
-- A repeated word whose punctuation differs, as with "morning," over "morning". Align the two.
-- A centered line with a gap in it, which also parts the centered lines above it from those below.
-  Align them all on a column in which each has a letter. The gap may still shrink, unless a second
-  `--align` holds the words on its other side.
-- Steps within a second voice, since only the starts of lines are steps. Align each line with the
-  next, on a column in which both have a letter. That step then keeps its full size. It doesn't help
-  if the two share no such column.
-
-It helps less with these, since it pins words and not gaps. If the words after the gaps share a
-column, it keeps them in line, but a gap may still close to a single space.
-- One or two gaps that carry a voice's gutter on down the page.
-- A second channel that shares a gap with the first, as where a channel forks.
-- A channel that a line with no gap of its own reaches partway into. Two gaps only run into each
-  other if the lines between leave white all the columns that they share.
-- A pause that's in no voice or channel, which may close to one space. `--align` only holds it open
-  by way of another line, as when the words on both its sides are aligned with one phrase.
-
 ## Pinning and releasing
 Each relationship is held if there's room. If there isn't, and it isn't pinned, it gives way. The
 command names it on standard error, and still prints the poem, with exit code 0. Kinds nearer the
@@ -82,12 +73,11 @@ top of the table get room first.
       steps-1  lines 3-5  "the", "comes" and "down" step to the right
     Nothing gives way at 44 columns.
 
-- `--pin steps-1` never lets it give way.
-- `--release voices-1` doesn't hold it at all.
+You can choose what's held, by the names that `read` gives.
+- `--pin steps-1` never lets that relationship give way.
+- `--release voices-1` doesn't hold that one at all.
 - Both take names, kinds or `all`, with commas between them. The most specific wins, so
   `--pin all --release steps` pins everything but the steps.
-- `--align 13-14:1` pins an alignment of your own: the words that cover column 1 of lines 13 and 14.
-  It can be a letter inside each word, as in a mesostic.
 
 If the pins or the words themselves are too wide, no poem is printed.
 
@@ -99,13 +89,54 @@ If the pins or the words themselves are too wide, no poem is printed.
     With steps-1 released, it fits in 40 columns.
     The narrowest width that works is 44.
 
+## Aligning words yourself
+`--align` pins an alignment of your own. You give it some lines and a column, as `read` numbers
+them. So `--align 13-14:1` keeps in line the words that cover column 1 of lines 13 and 14. The
+column can be a letter inside each word, as in a mesostic. You can give `--align` more than once.
+
+## What the reading misses
+Words often line up by chance, so the reading is wary. What `read` doesn't list isn't held, even by
+`--pin all`, and you aren't told if it's lost. It's known to miss eight things, and `--align` helps
+with the first four.
+- It misses a refrain in one column if its lines are more than four apart, and another phrase begins
+  in that column between them. If the refrain begins in column 27 of lines 1 and 10,
+  `--align 1,10:27` keeps it in line.
+- It misses a repeated word whose punctuation differs, as with "morning," over "morning". Align the
+  two.
+- It misses a centered line that has a gap in it, and that line also parts the centered lines above
+  it from those below. Align them all on a column in which each has a letter. The gap may still
+  shrink, unless a second `--align` holds the words on its other side.
+- It misses steps within a second voice, since only the starts of lines are steps. Align each line
+  with the next, on a column in which both have a letter. That step then keeps its full size. This
+  doesn't help if the two share no such column.
+
+`--align` helps less with the other four, since it pins words and not gaps. If the words after the
+gaps share a column, it keeps them in line, but a gap may still close to a single space.
+- The reading misses one or two gaps that carry a voice's gutter on down the page.
+- It misses a second channel that shares a gap with the first, as where a channel forks.
+- It misses a channel if a short line, with no gap of its own, reaches partway into it. Two gaps
+  only run into each other if the lines between leave white all the columns that they share.
+- It misses a pause that's in no voice or channel, which may close to one space. `--align` only
+  holds it open by way of another line, as when the words on both its sides are aligned with one
+  phrase.
+
 ## When spacing changes
 A poem can fit and still have its spacing spoiled, in two ways. The command names both on standard
-error, after any list of what gave way.
+error, after any list of what gave way. In this poem, one "window" stands over another, and the last
+three lines have even steps of 8 columns.
 
-    poemfit: to fit in 28 columns, some spacing changed:
+    $ out/poemfit fit examples/window.txt --width 30 --pin align
+       my          window
+    the long grey  window
+        and all the rain behind it
+
+
+    the nurse
+      walks by
+         and hums
+    poemfit: to fit in 30 columns, some spacing changed:
       line 1: "my" and "window" were pulled apart
-      lines 5-7: the even steps of steps-2 came out uneven
+      lines 6-8: the even steps of steps-1 came out uneven
 
 - Two words are pulled apart if they had one column between them, and now have more. Each such pair
   is listed, in reading order.
@@ -113,11 +144,12 @@ error, after any list of what gave way.
   they're pinned, since other lines may have to begin between theirs. They're listed in the order of
   `read`, unless they were released or are already listed as having given way.
 
-Like stairs, which had one size of step and share margins, all stay even if some one size fits them,
-once the relationships are held and the gaps have two columns. Unlike stairs get a simpler rule.
-Each stair, or set of like stairs, takes its size in turn, and doesn't change it to suit a later
-one. So a later one can come out uneven though there's room, and you're told. Releasing the earlier
-stair, or trying another width, may mend it.
+A *stair* is a run of even steps. Stairs are *like* each other if they had one size of step, and
+share margins. Like stairs all stay even if some one size fits them, once the relationships are held
+and the gaps have two columns. But there's a limit for unlike stairs. Each stair, or set of like
+stairs, takes its size in turn, and doesn't change it to suit a later one. So a later one can come
+out uneven though there's room, and you're told. Releasing the earlier stair, or trying another
+width, may mend it.
 
 ## Cutting a poem into cards
 `--height 8` lays the poem out on cards of at most 8 lines. It's fitted to the width first, so each
@@ -220,8 +252,14 @@ input that can't be read, and 3 if the poem, the list of cards, or a message abo
 changed, couldn't be written. A closed pipe, as with `| head`, ends it with 141.
 
 ## What's proved, and what's tested
-The proofs are about `fit`. They start from the columns that were measured for the words, and the
-relationships that were found. They leave two things to the tests:
+**In short,** it's proved that `fit` prints all your words unchanged and on their own lines, within
+the page and the cards that you asked for. It's also proved that it keeps what you pin, and that a
+line that began to the right of another still does. Measuring columns, finding the relationships,
+sharing out the space, choosing the best cuts and wording the messages are only tested. A proof
+covers every poem, and a test covers only those that were tried.
+
+In detail, the proofs start from the columns that were measured for the words, and the relationships
+that were found. They leave two things to the tests:
 - **Refusals.** The parts that decide on a refusal are proved. That the command refuses only when
   they say so, and doesn't crash, is only tested.
 - **Messages.** The lists, widths and heights below are proved to be worked out correctly. That a
@@ -266,12 +304,13 @@ the channel needs is only tested. Where there's a channel, those last two rules 
 
 **Proved of what you're told.** If there's any of these to tell, the command only succeeds once a
 message about it has been written. Each list is complete, and has nothing that didn't happen.
-- The relationships that gave way.
-- The changes of spacing that are described above, each once and in order.
-- The cards, if there are several, and the relationships that each cut goes through.
+- One list has the relationships that gave way.
+- One has the changes of spacing that are described above, each once and in order.
+- One has the cards, if there are several, and the relationships that each cut goes through.
 
-**Only tested,** on examples, and for the most part on random poems at every width too. Those have
-tabs, wide and invisible characters, accents, two voices, winding channels and `--align`s.
+**Only tested.** The jobs below are tested on examples, and for the most part on random poems at
+every width too. Those have tabs, wide and invisible characters, accents, two voices, winding
+channels and `--align`s. AGENTS.md says where the tests are.
 - Reading the command line and the file.
 - Measuring columns and telling which characters are invisible, which rely on the Unicode library.
 - That the three blank characters get the same answer as plain spaces. Only that they divide words

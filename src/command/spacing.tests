@@ -151,6 +151,32 @@ test "a word can't turn the message about it back to front" with scenarios {
   })
 }
 
+const window_and_stair: [u8] = embed "../../examples/window.txt"
+
+test "the README's poem has both changes of spacing" with scenarios {
+  stdout = """
+       my          window
+    the long grey  window
+        and all the rain behind it
+
+
+    the nurse
+      walks by
+         and hums
+
+    """
+  stderr = """
+    poemfit: to fit in 30 columns, some spacing changed:
+      line 1: "my" and "window" were pulled apart
+      lines 6-8: the even steps of steps-1 came out uneven
+
+    """
+  with_tool(() => {
+    expect run_command("fit --width 30 --pin align", input: window_and_stair)
+      == CommandResult { stdout, stderr }
+  })
+}
+
 // Whether a line that stood midway between the one above and the one below no longer does.
 fn is_lopsided(first_words: [Size], was: [Spot], now: [Spot]) -> Bool {
   for at in 2..first_words.size {
