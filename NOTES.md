@@ -3,9 +3,9 @@
 ## Rules that must always hold
 1. No word of mine is changed, dropped, reordered or moved to another line, and no two run together.
    Cutting and numbering move none to another column: the cards in order have every line of words
-   exactly once, as it's printed without them.
-2. Nothing that's printed is wider than the page, or taller than the card that I asked for, even
-   with its number.
+   exactly once, as it's printed without `--height`, `--cut` and `--number`.
+2. A fitted poem is never wider than the page, and nor is a card's number. No card is taller than I
+   asked, even with its number.
 3. What I pin stays exact. Unless it's a margin, or I cut it myself, it isn't split between cards.
 4. A line that began to the right of another still does, whatever I release.
 5. My poem is refused for its width only if no placing of its words keeps rules 1 to 4, or the page
@@ -56,7 +56,8 @@
 - Lines are centered if each one's middle is within half a column of the first's. Two such runs of
   lines that share a line are one center, so a title may join the stanza under it.
 - Any three gaps that run into each other are a channel, unless one is already in a listed voice or
-  channel. Channels that go by the nearest gap below, and the widest overlap, have first choice.
+  channel. A gap is part of just one. Channels that go by the nearest gap below, and the widest
+  overlap, have first choice.
 - A voice needs two lines with text to its left. Voices that never share a line have to take turns
   between just two margins. The lines that a voice begins are a margin too.
 - A voice's gutter runs from the line before it to the line after it, wherever it was white. One
